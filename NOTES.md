@@ -1,0 +1,15 @@
+# Notes
+
+## Open questions about the spec
+- **Which item is "under the pointer" when a pixel holds a thousand rows?** We take the middle one of the bundle that's drawn there before magnifying. The first pixel picks the first item and the last pixel the last, so that both ends can be reached.
+- **What stays in place with several foci?** The spec only says for one. We keep the item under the first pointer in place, whatever other foci there are.
+- **Can an item of a pixel or more be bundled?** Only when it shares a pixel with a smaller neighbor. Sizes such as 1.2, 0.1, 1.2, 0.1 and so on have more items than pixels, so some of the larger ones have to share.
+
+## Rules that must always hold
+1. The sizes add up to exactly the length that I gave, with no gap or overlap.
+2. My items keep their order.
+3. Every item is shown alone or belongs to exactly one bundle, and nothing is drawn smaller than a pixel.
+4. The item under my pointer is still under it after magnifying.
+5. Items are bundled only where one of them would fall below a pixel.
+6. The mappings agree with what's drawn, and each undoes the other.
+7. An item's detail level is one that its size has room for.
