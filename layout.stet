@@ -1,0 +1,71 @@
+// Turns fractional positions into whole pixels. This is the only place where a Layout is made, and
+// its rules hold whatever positions it's given, so no rounding error elsewhere can break them.
+
+// A run of pixels that shows one item, or a bundle of consecutive items.
+pub data Slot {
+  first: Int,  // The index of its first item.
+  count: Int,  // How many items it holds.
+  start: Int,  // Its first pixel.
+  size: Int,   // How many pixels it covers.
+}
+
+pub fn Slot.is_bundle(self) -> Bool { @count > 1 }
+
+pub type Layout {
+  pub readonly slots: List<Slot>,
+  pub readonly length: Int,
+  pub readonly item_count: Int,
+}
+
+// Lays out the items whose original edges are given, where `magnified` says where an original
+// position would fall if pixels could be split.
+//
+// Each item has a home, which is the pixel that its center falls in, and items that have the same
+// home form a bundle. The edge between two slots is rounded to the nearest pixel that leaves both
+// of them their homes.
+pub fn pack(edges: [Int], length: Int, magnified: pure fn(F64) -> F64) -> Layout {
+  require edges.size >= 2, length >= 1
+
+  item_count = edges.size - 1
+  var slots = List<Slot>(), first = 0, start = 0
+  var home = home_of(0, edges, length, magnified)
+  loop {
+    next = search_after(first, item_count, item => home_of(item, edges, length, magnified) > home)
+    if next == item_count { break }
+
+    next_home = home_of(next, edges, length, magnified)
+    end = magnified(F64(edges[next])).round().to_int_clamped(home + 1, next_home)
+    slots.push(Slot { first, count: next - first, start, size: end - start })
+    first = next
+    start = end
+    home = next_home
+  }
+
+  slots.push(Slot { first, count: item_count - first, start, size: length - start })
+  Layout { slots, length, item_count }
+}
+
+fn home_of(item: Int, edges: [Int], length: Int, magnified: pure fn(F64) -> F64) -> Int {
+  center = (magnified(F64(edges[item])) + magnified(F64(edges[item + 1]))) / 2.0
+  center.to_int_clamped(0, length - 1)
+}
+
+// Returns the first index after `from` that passes the test, or `limit` if none below it does. The
+// test has to pass for every later index too. The steps double before they halve, so that the work
+// depends on how far away the answer is, and an item that's alone takes one test.
+fn search_after(from: Int, limit: Int, passes: pure fn(Int) -> Bool) -> Int {
+  require 0 <= from < limit
+
+  var low = from, high = from + 1
+  while high < limit and not passes(high) {
+    low = high
+    high += min(high - from, limit - high)
+  }
+
+  while high - low > 1 {
+    middle = low + (high - low) / 2
+    if passes(middle) { high = middle } else { low = middle }
+  }
+
+  high
+}
