@@ -3,18 +3,52 @@
 
 // A run of pixels that shows one item, or a bundle of consecutive items.
 pub data Slot {
-  first: Int,  // The index of its first item.
-  count: Int,  // How many items it holds.
-  start: Int,  // Its first pixel.
-  size: Int,   // How many pixels it covers.
+  first: Int,       // The index of its first item.
+  count: Int,       // How many items it holds.
+  start: Int,       // Its first pixel.
+  size: Int,        // How many pixels it covers.
+  base_start: Int,  // The original position of its first item.
+  base_size: Int,   // The total of its items' base sizes.
 }
 
 pub fn Slot.is_bundle(self) -> Bool { @count > 1 }
+pub fn Slot.has_item(self, item: Int) -> Bool { @first <= item and item - @first < @count }
+pub fn Slot.has_pixel(self, pixel: Int) -> Bool { @start <= pixel and pixel - @start < @size }
 
 pub type Layout {
   pub readonly slots: List<Slot>,
   pub readonly length: Int,
   pub readonly item_count: Int,
+  pub readonly base_total: Int,
+}
+
+// Returns the slot that shows an item, alone or in a bundle, or none if there's no such item.
+pub fn Layout.slot_of(self, item: Int) -> Slot? {
+  if not (0 <= item < @item_count) { return none }
+  @slots[@slots.partition_point(slot => slot.first <= item) - 1]
+}
+
+// Returns the slot that's drawn at a pixel, or none if the pixel is outside the strip.
+pub fn Layout.slot_at(self, pixel: Int) -> Slot? {
+  if not (0 <= pixel < @length) { return none }
+  @slots[@slots.partition_point(slot => slot.start <= pixel) - 1]
+}
+
+// Returns where an original position is drawn, or none if it's outside the strip. Each slot is
+// stretched evenly, so its original edges map exactly to its drawn ones.
+pub fn Layout.to_magnified(self, original: F64) -> F64? {
+  if not (0.0 <= original <= F64(@base_total)) { return none }
+  slot = @slots[@slots.partition_point(each => F64(each.base_start) <= original) - 1]
+  fraction = (original - F64(slot.base_start)) / F64(slot.base_size)
+  F64(slot.start) + fraction * F64(slot.size)
+}
+
+// The inverse of to_magnified. Returns none if the position is outside the strip.
+pub fn Layout.to_original(self, magnified: F64) -> F64? {
+  if not (0.0 <= magnified <= F64(@length)) { return none }
+  slot = @slots[@slots.partition_point(each => F64(each.start) <= magnified) - 1]
+  fraction = (magnified - F64(slot.start)) / F64(slot.size)
+  F64(slot.base_start) + fraction * F64(slot.base_size)
 }
 
 // Lays out the items whose original edges are given, where `magnified` says where an original
@@ -29,20 +63,29 @@ pub fn pack(edges: [Int], length: Int, magnified: pure fn(F64) -> F64) -> Layout
   item_count = edges.size - 1
   var slots = List<Slot>(), first = 0, start = 0
   var home = home_of(0, edges, length, magnified)
-  loop {
+  while first < item_count {
     next = search_after(first, item_count, item => home_of(item, edges, length, magnified) > home)
-    if next == item_count { break }
+    var end = length
+    if next < item_count {
+      next_home = home_of(next, edges, length, magnified)
+      end = magnified(F64(edges[next])).round().to_int_clamped(home + 1, next_home)
+      home = next_home
+    }
 
-    next_home = home_of(next, edges, length, magnified)
-    end = magnified(F64(edges[next])).round().to_int_clamped(home + 1, next_home)
-    slots.push(Slot { first, count: next - first, start, size: end - start })
+    slots.push(Slot {
+      first,
+      count: next - first,
+      start,
+      size: end - start,
+      base_start: edges[first],
+      base_size: edges[next] - edges[first],
+    })
+
     first = next
     start = end
-    home = next_home
   }
 
-  slots.push(Slot { first, count: item_count - first, start, size: length - start })
-  Layout { slots, length, item_count }
+  Layout { slots, length, item_count, base_total: edges[item_count] }
 }
 
 fn home_of(item: Int, edges: [Int], length: Int, magnified: pure fn(F64) -> F64) -> Int {

@@ -29,3 +29,26 @@ pub fn expect_tiling(layout: Layout, item_count: Int, length: Int) {
 
   expect item == item_count and pixel == length
 }
+
+// Rule 6: the mappings take each slot's original edges to its drawn ones and back, never reverse
+// two positions, and undo each other.
+pub fn expect_mappings(layout: Layout, base: [Int]) {
+  for slot in layout.slots {
+    expect slot.base_start == base[..slot.first].sum()
+    expect slot.base_size == base[slot.first..slot.first + slot.count].sum()
+    expect layout.to_magnified(F64(slot.base_start)) == F64(slot.start)
+    expect layout.to_original(F64(slot.start)) == F64(slot.base_start)
+  }
+
+  expect layout.to_magnified(F64(base.sum())) == F64(layout.length)
+  expect layout.to_original(F64(layout.length)) == F64(base.sum())
+
+  var previous = -1.0
+  for step in 0..=100 {
+    magnified = F64(step * layout.length) / 100.0
+    original = layout.to_original(magnified) else panic("it's inside the strip")
+    expect original > previous
+    expect layout.to_magnified(original) is some(back) and (back - magnified).abs() < 1e-6
+    previous = original
+  }
+}
