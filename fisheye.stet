@@ -34,13 +34,16 @@ pub type Strip {
   pub readonly resting: Layout,  // The layout with no focus, in proportion to the base sizes.
 }
 
-pub fn Strip.new(base_sizes: [Int], length: Int) -> Strip fails StripError {
+// `detail_sizes` are the sizes in pixels at which an item can show more. An item's detail level is
+// how many of them it reaches.
+pub fn Strip.new(base_sizes: [Int], length: Int, detail_sizes: [Int] = []) -> Strip
+    fails StripError {
   if base_sizes.is_empty() { fail :no_items }
   if not (1 <= length <= max_extent) { fail :bad_length }
 
   edges = edges_of(base_sizes)
   total = F64(edges[base_sizes.size])
-  resting = layout.pack(edges, length, original => original * F64(length) / total)
+  resting = layout.pack(edges, length, detail_sizes, original => original * F64(length) / total)
   Strip { edges, resting }
 }
 

@@ -7,6 +7,7 @@ pub data Slot {
   count: Int,       // How many items it holds.
   start: Int,       // Its first pixel.
   size: Int,        // How many pixels it covers.
+  detail: Int,      // The detail level of its items, where 0 is the least.
   base_start: Int,  // The original position of its first item.
   base_size: Int,   // The total of its items' base sizes.
 }
@@ -57,7 +58,12 @@ pub fn Layout.to_original(self, magnified: F64) -> F64? {
 // Each item has a home, which is the pixel that its center falls in, and items that have the same
 // home form a bundle. The edge between two slots is rounded to the nearest pixel that leaves both
 // of them their homes.
-pub fn pack(edges: [Int], length: Int, magnified: pure fn(F64) -> F64) -> Layout {
+pub fn pack(
+  edges: [Int],
+  length: Int,
+  detail_sizes: [Int],
+  magnified: pure fn(F64) -> F64,
+) -> Layout {
   require edges.size >= 2, length >= 1
 
   item_count = edges.size - 1
@@ -77,6 +83,7 @@ pub fn pack(edges: [Int], length: Int, magnified: pure fn(F64) -> F64) -> Layout
       count: next - first,
       start,
       size: end - start,
+      detail: detail_level(next - first, end - start, detail_sizes),
       base_start: edges[first],
       base_size: edges[next] - edges[first],
     })
@@ -86,6 +93,11 @@ pub fn pack(edges: [Int], length: Int, magnified: pure fn(F64) -> F64) -> Layout
   }
 
   Layout { slots, length, item_count, base_total: edges[item_count] }
+}
+
+// A bundle has no room for any one of its items, however small the detail sizes are.
+fn detail_level(count: Int, size: Int, detail_sizes: [Int]) -> Int {
+  if count > 1 { 0 } else { detail_sizes.count(needed => needed <= size) }
 }
 
 fn home_of(item: Int, edges: [Int], length: Int, magnified: pure fn(F64) -> F64) -> Int {

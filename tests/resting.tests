@@ -43,3 +43,13 @@ test "a strip that can't be laid out is refused" {
   expect Strip.new([4, each(max_extent - 3, Int.max_value())], 10) fails :total_too_large
   expect Strip.new([4], each(0, -1, max_extent + 1)) fails :bad_length
 }
+
+test "an item's detail level is how many of the detail sizes it reaches" {
+  resting = Strip.new([3, 4, 11, 12, 50], 80, detail_sizes: each([4, 12], [12, 4])).resting
+  expect resting.slots.map(slot => slot.detail) == [0, 1, 1, 2, 2]
+}
+
+test "a bundled item shows no detail" {
+  resting = Strip.new([1, 1, 2], 2, detail_sizes: [1]).resting
+  expect resting.slots.map(slot => (slot.count, slot.detail)) == [(2, 0), (1, 1)]
+}
