@@ -5,8 +5,11 @@
 
 pub module
 
+import ./falloff
 import ./layout
 
+pub type Falloff = falloff.Falloff
+pub type FalloffError = falloff.FalloffError
 pub type Layout = layout.Layout
 pub type Slot = layout.Slot
 
