@@ -1,0 +1,55 @@
+import fisheye { Falloff, Focus, FocusOutside, Layout, Lens, Strip }
+import ./helpers { sizes }
+
+fn sizes_of(layout: Layout, from: Int, to: Int) -> List<Int> {
+  layout.slots.filter(slot => from <= slot.first < to).map(slot => slot.size)
+}
+
+fn flat_lens(scale: F64, radius: F64) -> Lens { Lens { scale, radius, falloff: Falloff.flat() } }
+
+test "the focus gets the lens's scale, and the others share what's left" {
+  strip = Strip.new(List.filled(5, 20), 100)
+  expect sizes(strip.magnify([:item(1)], flat_lens(2.0, 10.0))) == [15, 40, 15, 15, 15]
+  expect sizes(strip.magnify([:position(40.0)], flat_lens(2.0, 10.0))) == [15, 28, 27, 15, 15]
+}
+
+test "rows near the focus of a long table are readable, and distant ones are bundled" {
+  strip = Strip.new(List.filled(100_000, 20), 600, detail_sizes: [4, 12])
+  layout = strip.magnify([:item(70_000)], Lens { scale: 1.0, radius: 100.0 })
+  expect sizes_of(layout, 69_997, 70_004) == [7, 13, 18, 20, 18, 13, 7]
+  expect [70_000, 70_003, 70_004].map(row => layout.slot_of(row)?.detail else -1) == [2, 1, 0]
+  expect layout.slot_of(5) is some(slot) and slot.is_bundle()
+}
+
+test "each of several foci gets the scale, in whatever order they come" {
+  strip = Strip.new(List.filled(6, 20), 120)
+  layout = strip.magnify(each([:item(0), :item(4)], [:item(4), :item(0)]), flat_lens(2.0, 10.0))
+  expect sizes(layout) == [40, 10, 10, 10, 40, 10]
+}
+
+test "lenses that overlap don't add up" {
+  strip = Strip.new(List.filled(5, 20), 100)
+  expect sizes(strip.magnify([:item(1), :item(1)], flat_lens(2.0, 10.0))) == [15, 40, 15, 15, 15]
+}
+
+test "a lens that's too wide narrows, so the focus keeps its scale and the rest stay visible" {
+  strip = Strip.new(List.filled(5, 20), 100)
+  expect sizes(strip.magnify([:item(2)], flat_lens(4.0, 1e300))) == [5, 5, 80, 5, 5]
+}
+
+test "with no focus, no spare room or a weak lens, the strip stays at rest" {
+  strip = Strip.new([10, 30, 20], 120)
+  expect strip.magnify([], flat_lens(9.0, 10.0)).slots == strip.resting.slots
+  lens = each(flat_lens(2.0, 10.0), flat_lens(0.1, 10.0), Lens {
+    ..flat_lens(9.0, 10.0),
+    min_context: 1.0,
+  })
+
+  expect strip.magnify([:item(1)], lens).slots == strip.resting.slots
+}
+
+test "a focus outside the strip is refused" {
+  strip = Strip.new([10, 10], 50)
+  outside: Focus = each(:item(-1), :item(2), :position(-0.1), :position(20.1), :position(F64.nan()))
+  expect strip.magnify([:item(0), outside], flat_lens(3.0, 5.0)) fails FocusOutside { index: 1 }
+}

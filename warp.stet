@@ -1,0 +1,141 @@
+// Says where each original position would be drawn if pixels could be split.
+//
+// The interest at a position is the falloff's height at its distance from the nearest focus. Some
+// of the pixels are shared out by interest, just enough to give each focus the lens's scale, and
+// the rest are shared evenly. Interest is added up by formula, so nothing here visits the items.
+
+import ./falloff { Falloff, area_within }
+
+pub type Positive = F64 where it > 0.0 and it.is_finite()
+
+// How to magnify around each focus.
+pub data Lens {
+  // Pixels for each unit of base size at a focus, so 1.0 draws an item there at its base size. A
+  // lens never shrinks anything: at or below the resting scale, it has no effect.
+  scale: Positive,
+  // How far the magnification reaches on each side of a focus, in the units of the base sizes.
+  radius: Positive,
+  falloff: Falloff = Falloff.smooth(),
+  // Distant items keep at least this fraction of their resting size. Where the lens needs more room
+  // than that leaves, its radius narrows, so that the focus keeps its scale.
+  min_context: Fraction = 0.25,
+}
+
+pub type Fraction = F64 where 0.0 <= it <= 1.0
+
+// A range of original or magnified positions.
+pub data Span { start: F64, end: F64 }
+
+fn Span.size(self) -> F64 { @end - @start }
+
+// The interest around some foci, which are sorted original positions.
+type Interest {
+  foci: [F64],
+  falloff: read Falloff,
+  radius: F64,
+  totals: List<F64>,  // The interest from the first focus up to each one.
+} where foci.size >= 1 and totals.size == foci.size
+
+fn Interest.new(foci: [F64], falloff: Falloff, radius: F64) -> Interest {
+  require foci.size >= 1
+
+  var totals = List.filled(foci.size, 0.0)
+  for at in 1..foci.size {
+    halfway = (foci[at] - foci[at - 1]) / 2.0
+    totals[at] = totals[at - 1] + 2.0 * radius_area(falloff, radius, halfway)
+  }
+
+  Interest { foci, falloff, radius, totals }
+}
+
+fn radius_area(falloff: Falloff, radius: F64, distance: F64) -> F64 {
+  radius * area_within(falloff, distance / radius)
+}
+
+// Returns the interest from the first focus up to a position, which is negative before that focus.
+fn Interest.up_to(self, position: F64) -> F64 {
+  nearest = nearest_index(@foci, position)
+  offset = position - @foci[nearest]
+  @totals[nearest] + radius_area(@falloff, @radius, offset.abs()).copysign(offset)
+}
+
+fn Interest.within(self, span: Span) -> F64 { @up_to(span.end) - @up_to(span.start) }
+
+fn nearest_index(sorted: [F64], position: F64) -> Int {
+  require sorted.size >= 1
+
+  after = sorted.partition_point(each => each <= position)
+  if after == 0 { return 0 }
+  if after < sorted.size and sorted[after] - position < position - sorted[after - 1] {
+    return after
+  }
+
+  after - 1
+}
+
+// Spreads a span of original positions over a span of pixels.
+pub type Warp { original: Span, magnified: Span, bulge: Bulge? }
+
+// The pixels that are shared out by interest.
+type Bulge { pixels: F64, interest: Interest, at_start: F64, total: F64 }
+
+pub fn Warp.even(original: Span, magnified: Span) -> Warp {
+  Warp { original, magnified, bulge: none }
+}
+
+// `foci` are original positions, in order.
+pub fn Warp.new(original: Span, magnified: Span, foci: [F64], lens: Lens) -> Warp {
+  room = magnified.size()
+  resting_scale = room / original.size()
+  spare = room * (1.0 - lens.min_context)
+  if foci.is_empty() or not (lens.scale > resting_scale and spare > 0.0) {
+    return Warp.even(original, magnified)
+  }
+
+  // With this much interest, the foci have their scale and the spare pixels are all used.
+  affordable = min(spare / (lens.scale - resting_scale * lens.min_context), original.size())
+  radius = narrowed_radius(original, foci, lens, affordable)
+  interest = Interest.new(foci, lens.falloff, radius)
+  total = interest.within(original)
+  if not (total > 0.0) { return Warp.even(original, magnified) }  // A tiny radius has underflowed.
+
+  // Otherwise solve (room - pixels) / original.size() + pixels / total == lens.scale.
+  pixels = if total >= affordable {
+    spare
+  } else {
+    min((lens.scale - resting_scale) * total * original.size() / (original.size() - total), spare)
+  }
+
+  bulge = Bulge { pixels, at_start: interest.up_to(original.start), interest, total }
+  Warp { original, magnified, bulge }
+}
+
+// Returns the lens's radius, or if that takes in too much interest, the least radius that takes in
+// all that's affordable.
+fn narrowed_radius(span: Span, foci: [F64], lens: Lens, affordable: F64) -> F64 {
+  require foci.size >= 1
+
+  if Interest.new(foci, lens.falloff, lens.radius).within(span) <= affordable { return lens.radius }
+
+  // Positive floats are in the same order as their bits, so this takes at most 63 steps.
+  var low: u64 = 0, high = lens.radius.bits()
+  while high - low > 1 {
+    middle = low + (high - low) / 2
+    total = Interest.new(foci, lens.falloff, F64.from_bits(middle)).within(span)
+    if total > affordable { high = middle } else { low = middle }
+  }
+
+  F64.from_bits(high)
+}
+
+// Returns the magnified position of an original one that's inside the warp's span.
+pub fn Warp.at(self, position: F64) -> F64 {
+  var even_pixels = @magnified.size(), by_interest = 0.0
+  if @bulge is some(bulge) {
+    even_pixels -= bulge.pixels
+    by_interest = bulge.pixels * ((bulge.interest.up_to(position) - bulge.at_start) / bulge.total)
+  }
+
+  // Dividing last keeps this exact where it can be, so an item of just one pixel isn't bundled.
+  @magnified.start + by_interest + even_pixels * (position - @original.start) / @original.size()
+}
