@@ -6,7 +6,7 @@
 pub module
 
 import ./falloff
-import ./layout
+import ./layout { Pin }
 import ./warp { Span, Warp }
 
 pub type Fraction = warp.Fraction
@@ -39,6 +39,7 @@ StripError is Shown {
 
 // What the user is attending to.
 pub type Focus =
+  | pointer(Int)   // The item under this pixel of the resting layout.
   | item(Int)      // The center of the item with this index, such as a selected row.
   | position(F64)  // An original position, such as a playhead.
 
@@ -65,11 +66,26 @@ pub fn Strip.new(base_sizes: [Int], length: Int, detail_sizes: [Int] = []) -> St
 
   edges = edges_of(base_sizes)
   even = Warp.even(span_to(edges[base_sizes.size]), span_to(length))
-  resting = layout.pack(edges, length, detail_sizes, position => even.at(position))
+  resting = layout.pack(edges, length, detail_sizes, none, position => even.at(position))
   Strip { edges, detail_sizes, resting }
 }
 
+// Returns the item that a pointer at this pixel picks, or none if the pixel is outside the strip.
+// It's one that the resting layout draws there. In a bundle, the first and last pixels of the strip
+// pick its first and last items, and any other pixel picks the item at its middle.
+pub fn Strip.item_under(self, pixel: Int) -> Int? {
+  slot = try @resting.slot_at(pixel)
+  if pixel == 0 { return 0 }
+  if pixel == @resting.length - 1 { return @resting.item_count - 1 }
+
+  half_pixels = 2 * (pixel - slot.start) + 1
+  slot.first + (slot.count.mul_div(half_pixels, 2 * slot.size, :floor) else never)
+}
+
 // Lays the strip out with a lens on each focus. Where lenses overlap, the nearest focus decides.
+//
+// The item under the first pointer among the foci stays under it, and is drawn alone unless the
+// whole strip is one pixel.
 pub fn Strip.magnify(self, foci: [Focus], lens: Lens) -> Layout fails FocusOutside {
   var centers = List<F64>()
   for index, focus in foci {
@@ -78,14 +94,60 @@ pub fn Strip.magnify(self, foci: [Focus], lens: Lens) -> Layout fails FocusOutsi
 
   centers.sort()
 
-  length = @resting.length
-  whole = Warp.new(span_to(@resting.base_total), span_to(length), centers, lens)
-  layout.pack(@edges, length, @detail_sizes, position => whole.at(position))
+  if first_pointer(foci) is some(pixel) and @resting.length > 1 {
+    return @magnify_pinned(@pointer_at(pixel) else never, centers, lens)
+  }
+
+  whole = Warp.new(span_to(@resting.base_total), span_to(@resting.length), centers, lens)
+  layout.pack(@edges, @resting.length, @detail_sizes, none, position => whole.at(position))
+}
+
+fn first_pointer(foci: [Focus]) -> Int? {
+  for focus in foci {
+    if focus is :pointer(pixel) { return pixel }
+  }
+
+  none
+}
+
+// The point under the pointer doesn't move, so each side of it is magnified in its own pixels.
+fn Strip.magnify_pinned(self, pointer: Pointer, centers: [F64], lens: Lens) -> Layout {
+  (original_before, original_after) = span_to(@resting.base_total).split(pointer.original)
+  (pixels_before, pixels_after) = span_to(@resting.length).split(pointer.magnified)
+  before = Warp.new(original_before, pixels_before, centers, lens)
+  after = Warp.new(original_after, pixels_after, centers, lens)
+  layout.pack(@edges, @resting.length, @detail_sizes, pointer.pin, position => {
+    if position <= pointer.original { before.at(position) } else { after.at(position) }
+  })
+}
+
+// What a pointer is over, and its exact place in both kinds of position.
+data Pointer { pin: Pin, original: F64, magnified: F64 }
+
+fn Strip.pointer_at(self, pixel: Int) -> Pointer? {
+  item = try @item_under(pixel)
+  slot = try @resting.slot_at(pixel)
+
+  // A pixel is a range, and may hold a whole item. The pointer is taken to be as far through that
+  // range as it is along the strip, so that near an end the item grows toward the side with room.
+  along = (F64(pixel) + 0.5) / F64(@resting.length)
+  fraction = if slot.is_bundle() {
+    along
+  } else {
+    (F64(pixel - slot.start) + along) / F64(slot.size)
+  }
+
+  Pointer {
+    pin: Pin { item, pixel },
+    original: @position_in(item, fraction),
+    magnified: F64(pixel) + along,
+  }
 }
 
 // Returns the original position of a focus, or none if it's outside the strip.
 fn Strip.center_of(self, focus: Focus) -> F64? {
   match focus {
+    :pointer(pixel) => @pointer_at(pixel)?.original
     :item(item) if 0 <= item < @resting.item_count => @position_in(item, 0.5)
     :position(position) if 0.0 <= position <= F64(@resting.base_total) => position
     :item(_) | :position(_) => none

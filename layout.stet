@@ -52,6 +52,17 @@ pub fn Layout.to_original(self, magnified: F64) -> F64? {
   F64(slot.base_start) + fraction * F64(slot.base_size)
 }
 
+// An item that has to be drawn alone, over a given pixel.
+pub data Pin { item: Int, pixel: Int }
+
+// Whether a pin is on the strip, and leaves a pixel on each side that has other items.
+pub fn Pin.fits(self, item_count: Int, length: Int) -> Bool {
+  0 <= @item < item_count
+    and 0 <= @pixel < length
+    and (@pixel > 0 or @item == 0)
+    and (@pixel < length - 1 or @item == item_count - 1)
+}
+
 // Lays out the items whose original edges are given, where `magnified` says where an original
 // position would fall if pixels could be split.
 //
@@ -62,18 +73,21 @@ pub fn pack(
   edges: [Int],
   length: Int,
   detail_sizes: [Int],
+  pin: Pin?,
   magnified: pure fn(F64) -> F64,
 ) -> Layout {
   require edges.size >= 2, length >= 1
+  require if pin is some(pinned) { pinned.fits(edges.size - 1, length) }
 
   item_count = edges.size - 1
   var slots = List<Slot>(), first = 0, start = 0
-  var home = home_of(0, edges, length, magnified)
+  var home = home_of(0, edges, length, pin, magnified)
   while first < item_count {
-    next = search_after(first, item_count, item => home_of(item, edges, length, magnified) > home)
+    next =
+      search_after(first, item_count, item => home_of(item, edges, length, pin, magnified) > home)
     var end = length
     if next < item_count {
-      next_home = home_of(next, edges, length, magnified)
+      next_home = home_of(next, edges, length, pin, magnified)
       end = magnified(F64(edges[next])).round().to_int_clamped(home + 1, next_home)
       home = next_home
     }
@@ -100,9 +114,15 @@ fn detail_level(count: Int, size: Int, detail_sizes: [Int]) -> Int {
   if count > 1 { 0 } else { detail_sizes.count(needed => needed <= size) }
 }
 
-fn home_of(item: Int, edges: [Int], length: Int, magnified: pure fn(F64) -> F64) -> Int {
+// A pinned item's home is its pin's pixel, and the other items keep to their own side of it.
+fn home_of(item: Int, edges: [Int], length: Int, pin: Pin?, magnified: pure fn(F64) -> F64) -> Int {
   center = (magnified(F64(edges[item])) + magnified(F64(edges[item + 1]))) / 2.0
-  center.to_int_clamped(0, length - 1)
+  match pin {
+    none => center.to_int_clamped(0, length - 1)
+    some(pinned) if item < pinned.item => center.to_int_clamped(0, pinned.pixel - 1)
+    some(pinned) if item > pinned.item => center.to_int_clamped(pinned.pixel + 1, length - 1)
+    some(pinned) => pinned.pixel
+  }
 }
 
 // Returns the first index after `from` that passes the test, or `limit` if none below it does. The

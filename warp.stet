@@ -28,6 +28,10 @@ pub data Span { start: F64, end: F64 }
 
 fn Span.size(self) -> F64 { @end - @start }
 
+pub fn Span.split(self, at: F64) -> (Span, Span) {
+  (Span { start: @start, end: at }, Span { start: at, end: @end })
+}
+
 // The interest around some foci, which are sorted original positions.
 type Interest {
   foci: [F64],

@@ -1,4 +1,4 @@
-import fisheye { Layout }
+import fisheye { Layout, Strip }
 
 // Tiny and large items are both common, so that they're often neighbors.
 pub type BaseSize = tiny | small(Small) | large(Large)
@@ -51,4 +51,14 @@ pub fn expect_mappings(layout: Layout, base: [Int]) {
     expect layout.to_magnified(original) is some(back) and (back - magnified).abs() < 1e-6
     previous = original
   }
+}
+
+// Rule 4: the item that's drawn under a pointer at rest is under it, alone, in the magnified
+// layout.
+pub fn expect_pinned(strip: Strip, layout: Layout, pixel: Int) {
+  item = strip.item_under(pixel) else panic("the pixel is inside the strip")
+  expect strip.resting.slots.any(slot => slot.has_pixel(pixel) and slot.has_item(item))
+  expect layout.slots.any(slot => {
+    slot.has_pixel(pixel) and slot.first == item and (slot.count == 1 or layout.length == 1)
+  })
 }

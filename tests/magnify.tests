@@ -50,6 +50,14 @@ test "with no focus, no spare room or a weak lens, the strip stays at rest" {
 
 test "a focus outside the strip is refused" {
   strip = Strip.new([10, 10], 50)
-  outside: Focus = each(:item(-1), :item(2), :position(-0.1), :position(20.1), :position(F64.nan()))
+  outside: Focus = each(
+    :pointer(-1),
+    :pointer(50),
+    :item(-1),
+    :item(2),
+    :position(-0.1),
+    :position(20.1),
+    :position(F64.nan()),
+  )
   expect strip.magnify([:item(0), outside], flat_lens(3.0, 5.0)) fails FocusOutside { index: 1 }
 }

@@ -1,0 +1,48 @@
+import fisheye { Lens, Strip }
+import ./helpers { BaseSize, Length, base_sizes, expect_pinned, expect_tiling, sizes }
+
+test "a pointer picks the middle of a bundle, and can reach both ends" {
+  strip = Strip.new(List.filled(1000, 20), 4)
+  expect [0, 1, 2, 3].map(pixel => strip.item_under(pixel) else -1) == [0, 375, 625, 999]
+  expect strip.item_under(each(-1, 4)) is none
+}
+
+test "the item under the pointer stays under it, at every pixel" (
+  first: BaseSize,
+  rest: List<BaseSize>,
+  length: Length,
+) {
+  base = base_sizes(first, rest)
+  strip = Strip.new(base, length)
+  for pixel in 0..length {
+    layout = strip.magnify([:pointer(pixel)], Lens { scale: 3.0, radius: 60.0 })
+    expect_tiling(layout, base.size, length)
+    expect_pinned(strip, layout, pixel)
+  }
+}
+
+test "the first pointer keeps its item whatever other foci there are" {
+  strip = Strip.new(List.filled(5000, 20), 200)
+  lens = Lens { scale: 1.0, radius: 60.0 }
+  expect_pinned(strip, strip.magnify([:item(9), :pointer(120), :pointer(30)], lens), 120)
+}
+
+test "the row under the pointer is readable all the way down a long table" {
+  strip = Strip.new(List.filled(100_000, 20), 600)
+  lens = Lens { scale: 1.0, radius: 100.0 }
+  for pixel in 0..600 {
+    expect strip.magnify([:pointer(pixel)], lens).slot_at(pixel) is some(slot)
+      and 19 <= slot.size <= 21
+  }
+}
+
+test "icons don't jump as the pointer slides along a bar" {
+  strip = Strip.new(List.filled(12, 48), 576)
+  lens = Lens { scale: 2.0, radius: 120.0 }
+  for pixel in 1..576 {
+    before = sizes(strip.magnify([:pointer(pixel - 1)], lens))
+    after = sizes(strip.magnify([:pointer(pixel)], lens))
+    expect before.size == 12 and after.size == 12
+    for icon in 0..12 { expect (after[icon] - before[icon]).abs() <= 3 }
+  }
+}
