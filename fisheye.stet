@@ -117,7 +117,12 @@ fn Strip.magnify_pinned(self, pointer: Pointer, centers: [F64], lens: Lens) -> L
   before = Warp.new(original_before, pixels_before, centers, lens)
   after = Warp.new(original_after, pixels_after, centers, lens)
   layout.pack(@edges, @resting.length, @detail_sizes, pointer.pin, position => {
-    if position <= pointer.original { before.at(position) } else { after.at(position) }
+    // The pointer's item takes the whole of its pixel, so its neighbors are judged by what's left.
+    if position <= pointer.original {
+      min(before.at(position), F64(pointer.pin.pixel))
+    } else {
+      max(after.at(position), F64(pointer.pin.pixel + 1))
+    }
   })
 }
 

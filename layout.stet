@@ -63,8 +63,8 @@ pub fn Pin.fits(self, item_count: Int, length: Int) -> Bool {
     and (@pixel < length - 1 or @item == item_count - 1)
 }
 
-// Lays out the items whose original edges are given, where `magnified` says where an original
-// position would fall if pixels could be split.
+// Lays out the items whose original edges are given, where `magnified` says where each of those
+// would fall if pixels could be split.
 //
 // Each item has a home, which is the pixel that its center falls in, and items that have the same
 // home form a bundle. The edge between two slots is rounded to the nearest pixel that leaves both

@@ -11,7 +11,7 @@ pub type Positive = F64 where it > 0.0 and it.is_finite()
 // How to magnify around each focus.
 pub data Lens {
   // Pixels for each unit of base size at a focus, so 1.0 draws an item there at its base size. A
-  // lens never shrinks anything: at or below the resting scale, it has no effect.
+  // lens never shrinks anything: at or below the resting scale, it magnifies nothing.
   scale: Positive,
   // How far the magnification reaches on each side of a focus, in the units of the base sizes.
   radius: Positive,

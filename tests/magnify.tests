@@ -61,3 +61,14 @@ test "a focus outside the strip is refused" {
   )
   expect strip.magnify([:item(0), outside], flat_lens(3.0, 5.0)) fails FocusOutside { index: 1 }
 }
+
+// A pointer is anchored to its slot as drawn, so an edge may round the other way.
+test "a lens at just the resting scale magnifies nothing, even if it covers a whole side" {
+  strip = Strip.new([147, 147, 147], 200)
+  scale = 200.0 / 441.0
+  lens = flat_lens(each(scale, scale.nextafter(1.0)), each(2.94, 1000.0))
+  for pixel in 0..200 {
+    layout = strip.magnify([:pointer(pixel)], lens)
+    expect layout.slots.size == 3 and sizes(layout).all(size => size == 66 or size == 67)
+  }
+}

@@ -1,5 +1,5 @@
 import fisheye { Lens, Strip }
-import ./helpers { BaseSize, Length, base_sizes, expect_pinned, expect_tiling, sizes }
+import ./helpers { BaseSize, Length, base_sizes, counts, expect_pinned, expect_tiling, sizes }
 
 test "a pointer picks the middle of a bundle, and can reach both ends" {
   strip = Strip.new(List.filled(1000, 20), 4)
@@ -45,4 +45,14 @@ test "icons don't jump as the pointer slides along a bar" {
     expect before.size == 12 and after.size == 12
     for icon in 0..12 { expect (after[icon] - before[icon]).abs() <= 3 }
   }
+}
+
+test "a tiny item that's pushed out of the pointer's pixel doesn't drag a large one into a bundle" {
+  strip = Strip.new([1, 1, 350, 648], 10)
+  expect sizes(strip.magnify([:pointer(0)], Lens { scale: 0.001, radius: 1.0 })) == [1, 1, 2, 6]
+}
+
+test "an item that's left with under two pixels beside the pointer may share them" {
+  strip = Strip.new([1, 1, 111, 100], 4)
+  expect counts(strip.magnify([:pointer(0)], Lens { scale: 0.001, radius: 1.0 })) == [1, 2, 1]
 }
