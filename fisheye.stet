@@ -5,18 +5,18 @@
 
 pub module
 
+must not panic
+
 import ./falloff
 import ./layout { Pin }
 import ./warp { Span, Warp }
 
-pub type Fraction = warp.Fraction
-
-pub type Positive = warp.Positive
-
 pub type Falloff = falloff.Falloff
 pub type FalloffError = falloff.FalloffError
+pub type Fraction = warp.Fraction
 pub type Layout = layout.Layout
 pub type Lens = warp.Lens
+pub type Positive = warp.Positive
 pub type Slot = layout.Slot
 
 // The largest length, and the largest total of the base sizes. Positions are F64s, which can't tell
@@ -52,15 +52,30 @@ FocusOutside is Shown {
 
 // Items in a fixed length. Keep it until the items or the length change.
 pub type Strip {
-  edges: List<Int>,  // The original position where each item starts, and then the total.
+  edges: List<Size>,  // The original position where each item starts, and then the total.
   detail_sizes: List<Int>,
   pub readonly resting: Layout,  // The layout with no focus, in proportion to the base sizes.
 }
+  claim @edges.size == @resting.item_count + 1 and @edges.size >= 2 and @edges[0] == 0
+  claim 1 <= @resting.length <= max_extent
 
 // `detail_sizes` are the sizes in pixels at which an item can show more. An item's detail level is
 // how many of them it reaches.
 pub fn Strip.new(base_sizes: [Int], length: Int, detail_sizes: [Int] = []) -> Strip
     fails StripError {
+  claim terminates
+  claim succeeds
+    == (1 <= length <= max_extent
+      and base_sizes.size >= 1
+      and base_sizes.all(size => size >= 1)
+      and base_sizes.sum() <= max_extent)
+  claim if succeeds {
+    result.resting.length == length
+      and result.resting.item_count == base_sizes.size
+      and result.detail_sizes == detail_sizes
+      and layout.has_details(result.resting.slots, detail_sizes)
+  }
+
   if base_sizes.is_empty() { fail :no_items }
   if not (1 <= length <= max_extent) { fail :bad_length }
 
@@ -74,6 +89,11 @@ pub fn Strip.new(base_sizes: [Int], length: Int, detail_sizes: [Int] = []) -> St
 // It's one that the resting layout draws there. In a bundle, the first and last pixels of the strip
 // pick its first and last items, and any other pixel picks the item at its middle.
 pub fn Strip.item_under(self, pixel: Int) -> Int? {
+  claim (result is not none) == (0 <= pixel < @resting.length)
+  claim if result is some(item) {
+    @resting.slot_at(pixel) is some(slot) and slot.has_item(item)
+  }
+
   slot = try @resting.slot_at(pixel)
   if pixel == 0 { return 0 }
   if pixel == @resting.length - 1 { return @resting.item_count - 1 }
@@ -87,6 +107,18 @@ pub fn Strip.item_under(self, pixel: Int) -> Int? {
 // The item under the first pointer among the foci stays under it, and is drawn alone unless the
 // whole strip is one pixel.
 pub fn Strip.magnify(self, foci: [Focus], lens: Lens) -> Layout fails FocusOutside {
+  claim terminates
+  claim succeeds == foci.all(focus => @is_inside(focus))
+  claim if succeeds {
+    result.length == @resting.length
+      and result.item_count == @resting.item_count
+      and layout.has_details(result.slots, @detail_sizes)
+  }
+
+  claim if succeeds and @resting.length > 1 and first_pointer(foci) is some(pixel) {
+    @item_under(pixel) is some(item) and layout.keeps_pin(result.slots, item, pixel)
+  }
+
   var centers = List<F64>()
   for index, focus in foci {
     centers.push(@center_of(focus) else fail FocusOutside { index })
@@ -103,6 +135,13 @@ pub fn Strip.magnify(self, foci: [Focus], lens: Lens) -> Layout fails FocusOutsi
 }
 
 fn first_pointer(foci: [Focus]) -> Int? {
+  claim match result {
+    some(pixel) => any at in 0..foci.size {
+      foci[at] == :pointer(pixel) and not foci[..at].any(focus => focus is :pointer(_))
+    }
+    none => not foci.any(focus => focus is :pointer(_))
+  }
+
   for focus in foci {
     if focus is :pointer(pixel) { return pixel }
   }
@@ -112,6 +151,8 @@ fn first_pointer(foci: [Focus]) -> Int? {
 
 // The point under the pointer doesn't move, so each side of it is magnified in its own pixels.
 fn Strip.magnify_pinned(self, pointer: Pointer, centers: [F64], lens: Lens) -> Layout {
+  require @edges.size >= 2, pointer.pin.fits(@edges.size - 1, @resting.length)
+
   (original_before, original_after) = span_to(@resting.base_total).split(pointer.original)
   (pixels_before, pixels_after) = span_to(@resting.length).split(pointer.magnified)
   before = Warp.new(original_before, pixels_before, centers, lens)
@@ -121,7 +162,7 @@ fn Strip.magnify_pinned(self, pointer: Pointer, centers: [F64], lens: Lens) -> L
     if position <= pointer.original {
       min(before.at(position), F64(pointer.pin.pixel))
     } else {
-      max(after.at(position), F64(pointer.pin.pixel + 1))
+      max(after.at(position), F64(pointer.pin.pixel) + 1.0)
     }
   })
 }
@@ -161,15 +202,22 @@ fn Strip.center_of(self, focus: Focus) -> F64? {
 
 // Returns the original position that's a fraction of the way through an item.
 fn Strip.position_in(self, item: Int, fraction: F64) -> F64 {
+  require 0 <= item < @edges.size - 1
+
   F64(@edges[item]) + fraction * F64(@edges[item + 1] - @edges[item])
 }
 
 fn span_to(end: Int) -> Span { Span { start: 0.0, end: F64(end) } }
 
-fn edges_of(base_sizes: [Int]) -> List<Int> fails StripError {
-  var edges: List<Int> = [0], total = 0
+fn edges_of(base_sizes: [Int]) -> List<Size> fails StripError {
+  claim succeeds == (base_sizes.all(size => size >= 1) and base_sizes.sum() <= max_extent)
+  claim if succeeds { result.size == base_sizes.size + 1 and result[0] == 0 }
+
+  var edges: List<Size> = [0], total = 0
   edges.reserve(base_sizes.size)
   for item, size in base_sizes {
+    invariant total == base_sizes[..item].sum() and 0 <= total <= max_extent
+
     if size < 1 { fail :bad_size(item) }
     if size > max_extent - total { fail :total_too_large }
     total += size
@@ -177,4 +225,12 @@ fn edges_of(base_sizes: [Int]) -> List<Int> fails StripError {
   }
 
   edges
+}
+
+spec fn Strip.is_inside(self, focus: Focus) -> Bool {
+  match focus {
+    :pointer(pixel) => 0 <= pixel < @resting.length
+    :item(item) => 0 <= item < @resting.item_count
+    :position(position) => 0.0 <= position <= F64(@resting.base_total)
+  }
 }

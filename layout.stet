@@ -3,18 +3,18 @@
 
 // A run of pixels that shows one item, or a bundle of consecutive items.
 pub data Slot {
-  first: Int,       // The index of its first item.
-  count: Int,       // How many items it holds.
-  start: Int,       // Its first pixel.
-  size: Int,        // How many pixels it covers.
+  first: Size,      // The index of its first item.
+  count: Size,      // How many items it holds.
+  start: Size,      // Its first pixel.
+  size: Size,       // How many pixels it covers.
   detail: Int,      // The detail level of its items, where 0 is the least.
   base_start: Int,  // The original position of its first item.
   base_size: Int,   // The total of its items' base sizes.
 }
 
 pub fn Slot.is_bundle(self) -> Bool { @count > 1 }
-pub fn Slot.has_item(self, item: Int) -> Bool { @first <= item and item - @first < @count }
-pub fn Slot.has_pixel(self, pixel: Int) -> Bool { @start <= pixel and pixel - @start < @size }
+pub fn Slot.has_item(self, item: Int) -> Bool { @first <= item < @first + @count }
+pub fn Slot.has_pixel(self, pixel: Int) -> Bool { @start <= pixel < @start + @size }
 
 pub type Layout {
   pub readonly slots: List<Slot>,
@@ -22,15 +22,29 @@ pub type Layout {
   pub readonly item_count: Int,
   pub readonly base_total: Int,
 }
+  claim @length >= 1 and @item_count >= 1 and tiles(@slots, @item_count, @length)
+  claim @slots[0].base_start == 0
+  // The sizes add up to exactly the length.
+  claim @slots.sum(slot => slot.size) == @length
+  // Every item is in exactly one slot.
+  claim every item in 0..@item_count { holders(@slots, item) == 1 }
+  // Items keep their order, and no two slots overlap.
+  claim in_order(@slots)
 
 // Returns the slot that shows an item, alone or in a bundle, or none if there's no such item.
 pub fn Layout.slot_of(self, item: Int) -> Slot? {
+  claim (result is not none) == (0 <= item < @item_count)
+  claim if result is some(slot) { @slots.has(slot) and slot.has_item(item) }
+
   if not (0 <= item < @item_count) { return none }
   @slots[@slots.partition_point(slot => slot.first <= item) - 1]
 }
 
 // Returns the slot that's drawn at a pixel, or none if the pixel is outside the strip.
 pub fn Layout.slot_at(self, pixel: Int) -> Slot? {
+  claim (result is not none) == (0 <= pixel < @length)
+  claim if result is some(slot) { @slots.has(slot) and slot.has_pixel(pixel) }
+
   if not (0 <= pixel < @length) { return none }
   @slots[@slots.partition_point(slot => slot.start <= pixel) - 1]
 }
@@ -70,19 +84,39 @@ pub fn Pin.fits(self, item_count: Int, length: Int) -> Bool {
 // home form a bundle. The edge between two slots is rounded to the nearest pixel that leaves both
 // of them their homes.
 pub fn pack(
-  edges: [Int],
-  length: Int,
+  edges: [Size],
+  length: Size,
   detail_sizes: [Int],
   pin: Pin?,
   magnified: pure fn(F64) -> F64,
 ) -> Layout {
-  require edges.size >= 2, length >= 1
+  require edges.size >= 2, edges[0] == 0, length >= 1
   require if pin is some(pinned) { pinned.fits(edges.size - 1, length) }
+  claim result.length == length and result.item_count == edges.size - 1
+  claim if pin is some(pinned) { keeps_pin(result.slots, pinned.item, pinned.pixel) }
+  claim has_details(result.slots, detail_sizes)
 
   item_count = edges.size - 1
   var slots = List<Slot>(), first = 0, start = 0
   var home = home_of(0, edges, length, pin, magnified)
   while first < item_count {
+    invariant 0 <= first <= item_count and tiles(slots, first, start) and in_order(slots)
+    invariant if first < item_count { 0 <= start <= home < length } else { start == length }
+    invariant slots.sum(slot => slot.size) == start
+    invariant every item in 0..item_count {
+      holders(slots, item) == if item < first { 1 } else { 0 }
+    }
+
+    invariant slots.size == 0 or slots[0].base_start == 0
+    invariant has_details(slots, detail_sizes)
+    invariant if pin is some(pinned) {
+      keeps_pin(slots, pinned.item, pinned.pixel)
+        and (first <= pinned.item) == (start <= pinned.pixel)
+        and (first == item_count or is_on_its_side(pinned, first, home))
+    }
+
+    decreases item_count - first
+
     next =
       search_after(first, item_count, item => home_of(item, edges, length, pin, magnified) > home)
     var end = length
@@ -115,7 +149,18 @@ fn detail_level(count: Int, size: Int, detail_sizes: [Int]) -> Int {
 }
 
 // A pinned item's home is its pin's pixel, and the other items keep to their own side of it.
-fn home_of(item: Int, edges: [Int], length: Int, pin: Pin?, magnified: pure fn(F64) -> F64) -> Int {
+fn home_of(
+  item: Int,
+  edges: [Size],
+  length: Int,
+  pin: Pin?,
+  magnified: pure fn(F64) -> F64,
+) -> Int {
+  require 0 <= item < edges.size - 1, length >= 1
+  require if pin is some(pinned) { pinned.fits(edges.size - 1, length) }
+  claim 0 <= result < length
+  claim if pin is some(pinned) { is_on_its_side(pinned, item, result) }
+
   center = (magnified(F64(edges[item])) + magnified(F64(edges[item + 1]))) / 2.0
   match pin {
     none => center.to_int_clamped(0, length - 1)
@@ -130,17 +175,78 @@ fn home_of(item: Int, edges: [Int], length: Int, pin: Pin?, magnified: pure fn(F
 // depends on how far away the answer is, and an item that's alone takes one test.
 fn search_after(from: Int, limit: Int, passes: pure fn(Int) -> Bool) -> Int {
   require 0 <= from < limit
+  claim from < result <= limit
+  claim result == limit or passes(result)
+  claim result == from + 1 or not passes(result - 1)
 
   var low = from, high = from + 1
   while high < limit and not passes(high) {
+    invariant from <= low < high <= limit and (low == from or not passes(low))
+
     low = high
     high += min(high - from, limit - high)
   }
 
   while high - low > 1 {
+    invariant from <= low < high <= limit and (low == from or not passes(low))
+    invariant high == limit or passes(high)
+
     middle = low + (high - low) / 2
     if passes(middle) { high = middle } else { low = middle }
   }
 
   high
+}
+
+// The claims above are written in terms of these definitions, which are never compiled.
+
+spec fn items_end(slot: Slot) -> Int { slot.first + slot.count }
+spec fn pixels_end(slot: Slot) -> Int { slot.start + slot.size }
+
+// No slot is empty, each starts where the last one ended, and together they cover all of both the
+// items and the pixels.
+spec fn tiles(slots: [Slot], items: Int, pixels: Int) -> Bool {
+  if slots.size == 0 { return items == 0 and pixels == 0 }
+  last = slots[slots.size - 1]
+  slots[0].first == 0
+    and slots[0].start == 0
+    and items_end(last) == items
+    and pixels_end(last) == pixels
+    and (every slot in slots {
+      0 <= slot.first < items_end(slot) <= items and 0 <= slot.start < pixels_end(slot) <= pixels
+    })
+    and every at in 1..slots.size {
+      slots[at].first == items_end(slots[at - 1]) and slots[at].start == pixels_end(slots[at - 1])
+    }
+}
+
+spec fn in_order(slots: [Slot]) -> Bool {
+  every later in 0..slots.size {
+    every earlier in 0..later {
+      items_end(slots[earlier]) <= slots[later].first
+        and pixels_end(slots[earlier]) <= slots[later].start
+    }
+  }
+}
+
+spec fn holders(slots: [Slot], item: Int) -> Int { slots.count(slot => slot.has_item(item)) }
+
+// The slot over the pixel holds that item and no other.
+pub spec fn keeps_pin(slots: [Slot], item: Int, pixel: Int) -> Bool {
+  every slot in slots {
+    if slot.has_pixel(pixel) { slot.first == item and slot.count == 1 }
+  }
+}
+
+spec fn is_on_its_side(pin: Pin, item: Int, home: Int) -> Bool {
+  (item < pin.item) == (home < pin.pixel) and (item > pin.item) == (home > pin.pixel)
+}
+
+// A bundle is at level 0, and an item that's alone is at the number of detail sizes that it
+// reaches.
+pub spec fn has_details(slots: [Slot], detail_sizes: [Int]) -> Bool {
+  every slot in slots {
+    slot.detail
+      == if slot.count == 1 { detail_sizes.count(needed => needed <= slot.size) } else { 0 }
+  }
 }

@@ -1,0 +1,61 @@
+// The README's promises, stated as a user would check them: through the public calls alone. This
+// file is only here for its proofs.
+import ./fisheye { Focus, Lens, Strip }
+
+pub proof fn sizes_add_up(
+  base_sizes: [Int],
+  length: Int,
+  detail_sizes: [Int],
+  foci: [Focus],
+  lens: Lens,
+) {
+  claim if Strip.new(base_sizes, length, detail_sizes) returns strip
+      and strip.magnify(foci, lens) returns layout {
+    layout.slots.sum(slot => slot.size) == length and layout.slots.all(slot => slot.size >= 1)
+  }
+}
+
+pub proof fn no_item_is_lost_or_repeated(
+  base_sizes: [Int],
+  length: Int,
+  detail_sizes: [Int],
+  foci: [Focus],
+  lens: Lens,
+  item: Int,
+) {
+  require 0 <= item < base_sizes.size
+
+  claim if Strip.new(base_sizes, length, detail_sizes) returns strip
+      and strip.magnify(foci, lens) returns layout {
+    layout.slots.count(slot => slot.has_item(item)) == 1
+  }
+}
+
+pub proof fn items_keep_their_order(
+  strip: Strip,
+  foci: [Focus],
+  lens: Lens,
+  earlier: Int,
+  later: Int,
+) {
+  require 0 <= earlier < later < strip.resting.item_count
+
+  claim if strip.magnify(foci, lens) returns layout {
+    layout.slot_of(earlier) is some(a)
+      and layout.slot_of(later) is some(b)
+      and (a == b or a.start + a.size <= b.start)
+  }
+}
+
+// This one includes the strip of one pixel, where the item can't be alone.
+pub proof fn pointer_keeps_its_item(strip: Strip, pixel: Int, lens: Lens) {
+  require 0 <= pixel < strip.resting.length
+
+  claim if strip.magnify([:pointer(pixel)], lens) returns layout {
+    strip.item_under(pixel) is some(item)
+      and strip.resting.slot_at(pixel) is some(before)
+      and before.has_item(item)
+      and layout.slot_at(pixel) is some(after)
+      and after.has_item(item)
+  }
+}
