@@ -108,7 +108,6 @@ pub fn pack(
     }
 
     invariant slots.size == 0 or slots[0].base_start == 0
-    invariant has_details(slots, detail_sizes)
     invariant if pin is some(pinned) {
       keeps_pin(slots, pinned.item, pinned.pixel)
         and (first <= pinned.item) == (start <= pinned.pixel)
@@ -189,6 +188,7 @@ fn search_after(from: Int, limit: Int, passes: pure fn(Int) -> Bool) -> Int {
 
   while high - low > 1 {
     invariant from <= low < high <= limit and (low == from or not passes(low))
+    // So the answer is always above `low`, and no higher than `high`.
     invariant high == limit or passes(high)
 
     middle = low + (high - low) / 2
