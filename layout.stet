@@ -188,6 +188,7 @@ fn search_after(from: Int, limit: Int, passes: pure fn(Int) -> Bool) -> Int {
 
   while high - low > 1 {
     invariant from <= low < high <= limit and (low == from or not passes(low))
+
     // So the answer is always above `low`, and no higher than `high`.
     invariant high == limit or passes(high)
 
