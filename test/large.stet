@@ -1,0 +1,41 @@
+// Lays out ten million rows in a built program, checks the rules at that size, and prints the
+// times.
+import fisheye { Focus, Layout, Lens, Strip }
+
+const rows = 10_000_000
+const length = 2000
+
+fn check_tiling(layout: Layout, pixels: Int) {
+  if layout.slots.sum(slot => slot.size) != pixels { panic("the sizes don't add up") }
+  if layout.slots.sum(slot => slot.count) != rows { panic("the rows don't add up") }
+}
+
+fn timed<E>(what: Str, times: Int, work: fn(Int) fails E) fails E {
+  started = Clock.monotonic()
+  for turn in 0..times { work(turn) }
+  Console.print("{what}: {(Clock.monotonic() - started) / times}")
+}
+
+fn main() {
+  base_sizes = List.filled_by(rows, row => 16 + row % 9)
+  lens = Lens { scale: 1.0, radius: 100.0 }
+  timed("making the strip", 1, _ => check_tiling(Strip.new(base_sizes, length).resting, length))
+
+  strip = Strip.new(base_sizes, length, detail_sizes: [4, 12])
+  timed("one pointer", length, pixel => {
+    layout = strip.magnify([:pointer(pixel)], lens)
+    check_tiling(layout, length)
+    slot = layout.slot_at(pixel) else panic("the pixel is inside the strip")
+    if strip.item_under(pixel) != slot.first or slot.detail != 2 {
+      panic("lost the row at {pixel}")
+    }
+  })
+
+  for count in [100, 100_000] {
+    foci: List<Focus> = List.filled_by(count, at => :item(at * 7919 % rows))
+    timed("{count} foci", 1, _ => check_tiling(strip.magnify(foci, lens), length))
+  }
+
+  roomy = Strip.new(base_sizes, 10 * rows)
+  timed("a slot for every row", 1, _ => check_tiling(roomy.magnify([:pointer(5)], lens), 10 * rows))
+}
