@@ -13,3 +13,12 @@
 5. Items are bundled only where one of them would fall below a pixel.
 6. The mappings agree with what's drawn, and each undoes the other.
 7. An item's detail level is one that its size has room for.
+
+## Other rules that a user would notice
+- Items whose centers fall in the same pixel form a bundle, which is drawn one or two pixels wide. A tiny item between two large ones gets a pixel of its own, at their cost.
+- An item of size 0 is refused, since no position could map to it. Leave hidden rows out.
+- `scale` holds at the focus itself, so an item that's wide for the radius comes out smaller than its base size times the scale.
+- Each side of the first pointer is magnified in its own pixels. So near an end of the strip, the lens is narrower on that side, and a focus there may get little room.
+- The first pointer's item always gets a whole pixel, and is anchored to where the resting layout drew it. So a pointer can move an edge by a pixel even when the lens magnifies nothing.
+- `Falloff.of_curve` looks at its function at 257 evenly spaced distances, and joins them with straight lines.
+- Detail sizes may come in any order, and one that's repeated counts twice.
