@@ -9,6 +9,7 @@ must not panic
 
 import ./falloff
 import ./layout { Pin }
+import ./midpoint
 import ./warp { Span, Warp }
 
 pub type Falloff = falloff.Falloff
@@ -58,6 +59,7 @@ pub type Strip {
 }
   claim @edges.size == @resting.item_count + 1 and @edges.size >= 2 and @edges[0] == 0
   claim 1 <= @resting.length <= max_extent
+  claim layout.has_details(@resting.slots, @detail_sizes)
 
 // `detail_sizes` are the sizes in pixels at which an item can show more. An item's detail level is
 // how many of them it reaches.
@@ -80,8 +82,8 @@ pub fn Strip.new(base_sizes: [Int], length: Int, detail_sizes: [Int] = []) -> St
   if not (1 <= length <= max_extent) { fail :bad_length }
 
   edges = edges_of(base_sizes)
-  even = Warp.even(span_to(edges[base_sizes.size]), span_to(length))
-  resting = layout.pack(edges, length, detail_sizes, none, position => even.at(position))
+  even = midpoint.Even { total: edges[base_sizes.size], length }
+  resting = layout.pack(edges, length, detail_sizes, none, (from, to) => even.between(from, to))
   Strip { edges, detail_sizes, resting }
 }
 
@@ -131,7 +133,10 @@ pub fn Strip.magnify(self, foci: [Focus], lens: Lens) -> Layout fails FocusOutsi
   }
 
   whole = Warp.new(span_to(@resting.base_total), span_to(@resting.length), centers, lens)
-  layout.pack(@edges, @resting.length, @detail_sizes, none, position => whole.at(position))
+  if whole.is_even() { return @resting }
+  layout.pack(@edges, @resting.length, @detail_sizes, none, (from, to) => {
+    midpoint.warped(from, to, position => whole.at(position))
+  })
 }
 
 fn first_pointer(foci: [Focus]) -> Int? {
@@ -157,13 +162,13 @@ fn Strip.magnify_pinned(self, pointer: Pointer, centers: [F64], lens: Lens) -> L
   (pixels_before, pixels_after) = span_to(@resting.length).split(pointer.magnified)
   before = Warp.new(original_before, pixels_before, centers, lens)
   after = Warp.new(original_after, pixels_after, centers, lens)
-  layout.pack(@edges, @resting.length, @detail_sizes, pointer.pin, position => {
+  layout.pack(@edges, @resting.length, @detail_sizes, pointer.pin, (from, to) => {
     // The pointer's item takes the whole of its pixel, so its neighbors are judged by what's left.
-    if position <= pointer.original {
+    midpoint.warped(from, to, position => if position <= pointer.original {
       min(before.at(position), F64(pointer.pin.pixel))
     } else {
       max(after.at(position), F64(pointer.pin.pixel) + 1.0)
-    }
+    })
   })
 }
 

@@ -77,8 +77,9 @@ pub fn Pin.fits(self, item_count: Int, length: Int) -> Bool {
     and (@pixel < length - 1 or @item == item_count - 1)
 }
 
-// Lays out the items whose original edges are given, where `magnified` says where each of those
-// would fall if pixels could be split.
+// Lays out the items whose original edges are given. `midpoint` takes two original positions, and
+// says how many whole half pixels come before the point midway between where they'd be drawn.
+// That's just fine enough to round an edge.
 //
 // Each item has a home, which is the pixel that its center falls in, and items that have the same
 // home form a bundle. The edge between two slots is rounded to the nearest pixel that leaves both
@@ -88,7 +89,7 @@ pub fn pack(
   length: Size,
   detail_sizes: [Int],
   pin: Pin?,
-  magnified: pure fn(F64) -> F64,
+  midpoint: pure fn(Size, Size) -> Size,
 ) -> Layout {
   require edges.size >= 2, edges[0] == 0, length >= 1
   require if pin is some(pinned) { pinned.fits(edges.size - 1, length) }
@@ -98,7 +99,7 @@ pub fn pack(
 
   item_count = edges.size - 1
   var slots = List<Slot>(), first = 0, start = 0
-  var home = home_of(0, edges, length, pin, magnified)
+  var home = home_of(0, edges, length, pin, midpoint)
   while first < item_count {
     invariant 0 <= first <= item_count and tiles(slots, first, start) and in_order(slots)
     invariant if first < item_count { 0 <= start <= home < length } else { start == length }
@@ -117,11 +118,11 @@ pub fn pack(
     decreases item_count - first
 
     next =
-      search_after(first, item_count, item => home_of(item, edges, length, pin, magnified) > home)
+      search_after(first, item_count, item => home_of(item, edges, length, pin, midpoint) > home)
     var end = length
     if next < item_count {
-      next_home = home_of(next, edges, length, pin, magnified)
-      end = magnified(F64(edges[next])).round().to_int_clamped(home + 1, next_home)
+      next_home = home_of(next, edges, length, pin, midpoint)
+      end = ((midpoint(edges[next], edges[next]) + 1) / 2).clamp(home + 1, next_home)
       home = next_home
     }
 
@@ -153,18 +154,18 @@ fn home_of(
   edges: [Size],
   length: Int,
   pin: Pin?,
-  magnified: pure fn(F64) -> F64,
+  midpoint: pure fn(Size, Size) -> Size,
 ) -> Int {
   require 0 <= item < edges.size - 1, length >= 1
   require if pin is some(pinned) { pinned.fits(edges.size - 1, length) }
   claim 0 <= result < length
   claim if pin is some(pinned) { is_on_its_side(pinned, item, result) }
 
-  center = (magnified(F64(edges[item])) + magnified(F64(edges[item + 1]))) / 2.0
+  center = midpoint(edges[item], edges[item + 1]) / 2
   match pin {
-    none => center.to_int_clamped(0, length - 1)
-    some(pinned) if item < pinned.item => center.to_int_clamped(0, pinned.pixel - 1)
-    some(pinned) if item > pinned.item => center.to_int_clamped(pinned.pixel + 1, length - 1)
+    none => center.clamp(0, length - 1)
+    some(pinned) if item < pinned.item => center.clamp(0, pinned.pixel - 1)
+    some(pinned) if item > pinned.item => center.clamp(pinned.pixel + 1, length - 1)
     some(pinned) => pinned.pixel
   }
 }

@@ -83,9 +83,10 @@ pub type Warp { original: Span, magnified: Span, bulge: Bulge? }
 // The pixels that are shared out by interest.
 type Bulge { pixels: F64, interest: Interest, at_start: F64, total: F64 }
 
-pub fn Warp.even(original: Span, magnified: Span) -> Warp {
-  Warp { original, magnified, bulge: none }
-}
+fn Warp.even(original: Span, magnified: Span) -> Warp { Warp { original, magnified, bulge: none } }
+
+// Whether it magnifies nothing.
+pub fn Warp.is_even(self) -> Bool { @bulge is none }
 
 // `foci` are original positions, in order.
 pub fn Warp.new(original: Span, magnified: Span, foci: [F64], lens: Lens) -> Warp {
