@@ -12,9 +12,14 @@ pub fn Even.between(self, from: Size, to: Size) -> Size {
   @length.mul_div(min(from + to, 2 * @total), @total, :floor) else never
 }
 
+// Items of exactly a pixel often have their centers on pixel edges, where rounding would send some
+// each way and so bundle them. This sends them all forward. The divisor is a prime, so that round
+// sizes don't land just this far short of an edge.
+const nudge = 1.0 / 65_537.0
+
 // `magnified` says where a position would be drawn if pixels could be split.
 pub fn warped(from: Size, to: Size, magnified: pure fn(F64) -> F64) -> Size {
   start = magnified(F64(from))
   end = if to == from { start } else { magnified(F64(to)) }
-  (start + end).to_int_clamped(0, max_half_pixels)
+  (start + end + nudge).to_int_clamped(0, max_half_pixels)
 }

@@ -141,6 +141,5 @@ pub fn Warp.at(self, position: F64) -> F64 {
     by_interest = bulge.pixels * ((bulge.interest.up_to(position) - bulge.at_start) / bulge.total)
   }
 
-  // Dividing last keeps this exact where it can be, so an item of just one pixel isn't bundled.
   @magnified.start + by_interest + even_pixels * (position - @original.start) / @original.size()
 }

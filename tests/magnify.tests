@@ -72,3 +72,12 @@ test "a lens at just the resting scale magnifies nothing, even if it covers a wh
     expect layout.slots.size == 3 and sizes(layout).all(size => size == 66 or size == 67)
   }
 }
+
+test "items that a lens gives exactly a pixel aren't bundled, with their centers on pixel edges" {
+  size = each(1, 20)
+  lens = flat_lens(1.0 / F64(size), each(10.5, 20.5) * F64(size))
+  for length in 100..=700 by 2 {
+    layout = Strip.new(List.filled(1001, size), length).magnify([:item(500)], lens)
+    expect sizes_of(layout, 491, 510) == List.filled(19, 1)
+  }
+}
