@@ -20,9 +20,8 @@ pub type Lens = warp.Lens
 pub type Positive = warp.Positive
 pub type Slot = layout.Slot
 
-// The largest length, and the largest total of the base sizes. Positions are F64s, which can't tell
-// whole numbers apart beyond this.
-pub const max_extent = 1 << 53
+// The largest length, and the largest total of the base sizes, which is 2^53.
+pub const max_extent = layout.max_extent
 
 // Why a strip couldn't be made. `bad_size` holds the item's index.
 pub type StripError = no_items | bad_size(Int) | total_too_large | bad_length
@@ -57,8 +56,9 @@ pub type Strip {
   detail_sizes: List<Int>,
   pub readonly resting: Layout,  // The layout with no focus, in proportion to the base sizes.
 }
-  claim @edges.size == @resting.item_count + 1 and @edges.size >= 2 and @edges[0] == 0
-  claim 1 <= @resting.length <= max_extent
+  claim @edges.size == @resting.item_count + 1 and layout.are_edges(@edges)
+  claim @resting.base_total == @edges[@resting.item_count]
+  claim layout.follows_edges(@resting.slots, @edges)
   claim layout.has_details(@resting.slots, @detail_sizes)
 
 // `detail_sizes` are the sizes in pixels at which an item can show more. An item's detail level is
@@ -77,6 +77,8 @@ pub fn Strip.new(base_sizes: [Int], length: Int, detail_sizes: [Int] = []) -> St
       and result.detail_sizes == detail_sizes
       and layout.has_details(result.resting.slots, detail_sizes)
   }
+
+  claim if succeeds { are_running_totals(result.edges, base_sizes) }
 
   if base_sizes.is_empty() { fail :no_items }
   if not (1 <= length <= max_extent) { fail :bad_length }
@@ -114,7 +116,9 @@ pub fn Strip.magnify(self, foci: [Focus], lens: Lens) -> Layout fails FocusOutsi
   claim if succeeds {
     result.length == @resting.length
       and result.item_count == @resting.item_count
+      and result.base_total == @resting.base_total
       and layout.has_details(result.slots, @detail_sizes)
+      and layout.follows_edges(result.slots, @edges)
   }
 
   claim if succeeds and @resting.length > 1 and first_pointer(foci) is some(pixel) {
@@ -216,12 +220,16 @@ fn span_to(end: Int) -> Span { Span { start: 0.0, end: F64(end) } }
 
 fn edges_of(base_sizes: [Int]) -> List<Size> fails StripError {
   claim succeeds == (base_sizes.all(size => size >= 1) and base_sizes.sum() <= max_extent)
-  claim if succeeds { result.size == base_sizes.size + 1 and result[0] == 0 }
+  claim if succeeds {
+    are_running_totals(result, base_sizes) and layout.are_edges(result)
+  }
 
   var edges: List<Size> = [0], total = 0
   edges.reserve(base_sizes.size)
   for item, size in base_sizes {
     invariant total == base_sizes[..item].sum() and 0 <= total <= max_extent
+    invariant edges.size == item + 1 and edges[item] == total and layout.are_edges(edges)
+    invariant every at in 0..edges.size { edges[at] == base_sizes[..at].sum() }
 
     if size < 1 { fail :bad_size(item) }
     if size > max_extent - total { fail :total_too_large }
@@ -230,6 +238,11 @@ fn edges_of(base_sizes: [Int]) -> List<Size> fails StripError {
   }
 
   edges
+}
+
+spec fn are_running_totals(edges: [Size], base_sizes: [Int]) -> Bool {
+  edges.size == base_sizes.size + 1
+    and every at in 0..edges.size { edges[at] == base_sizes[..at].sum() }
 }
 
 spec fn Strip.is_inside(self, focus: Focus) -> Bool {

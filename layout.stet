@@ -1,6 +1,10 @@
 // Turns fractional positions into whole pixels. This is the only place where a Layout is made, and
 // its rules hold whatever positions it's given, so no rounding error elsewhere can break them.
 
+// The largest length, and the largest total of the base sizes. Positions are F64s, which can't tell
+// whole numbers apart beyond this.
+pub const max_extent = 1 << 53
+
 // A run of pixels that shows one item, or a bundle of consecutive items.
 pub data Slot {
   first: Size,      // The index of its first item.
@@ -23,7 +27,8 @@ pub type Layout {
   pub readonly base_total: Int,
 }
   claim @length >= 1 and @item_count >= 1 and tiles(@slots, @item_count, @length)
-  claim @slots[0].base_start == 0
+  claim @length <= max_extent and @base_total <= max_extent
+  claim tiles_original(@slots, @base_total)
   // The sizes add up to exactly the length.
   claim @slots.sum(slot => slot.size) == @length
   // Every item is in exactly one slot.
@@ -91,11 +96,13 @@ pub fn pack(
   pin: Pin?,
   midpoint: pure fn(Size, Size) -> Size,
 ) -> Layout {
-  require edges.size >= 2, edges[0] == 0, length >= 1
+  require edges.size >= 2, 1 <= length <= max_extent
+  proved require are_edges(edges)
   require if pin is some(pinned) { pinned.fits(edges.size - 1, length) }
   claim result.length == length and result.item_count == edges.size - 1
   claim if pin is some(pinned) { keeps_pin(result.slots, pinned.item, pinned.pixel) }
   claim has_details(result.slots, detail_sizes)
+  claim follows_edges(result.slots, edges) and result.base_total == edges[edges.size - 1]
 
   item_count = edges.size - 1
   var slots = List<Slot>(), first = 0, start = 0
@@ -108,7 +115,8 @@ pub fn pack(
       holders(slots, item) == if item < first { 1 } else { 0 }
     }
 
-    invariant slots.size == 0 or slots[0].base_start == 0
+    invariant follows_edges(slots, edges)
+    invariant tiles_original(slots, edges[first])
     invariant if pin is some(pinned) {
       keeps_pin(slots, pinned.item, pinned.pixel)
         and (first <= pinned.item) == (start <= pinned.pixel)
@@ -204,6 +212,7 @@ fn search_after(from: Int, limit: Int, passes: pure fn(Int) -> Bool) -> Int {
 
 spec fn items_end(slot: Slot) -> Int { slot.first + slot.count }
 spec fn pixels_end(slot: Slot) -> Int { slot.start + slot.size }
+spec fn base_end(slot: Slot) -> Int { slot.base_start + slot.base_size }
 
 // No slot is empty, each starts where the last one ended, and together they cover all of both the
 // items and the pixels.
@@ -220,6 +229,37 @@ spec fn tiles(slots: [Slot], items: Int, pixels: Int) -> Bool {
     and every at in 1..slots.size {
       slots[at].first == items_end(slots[at - 1]) and slots[at].start == pixels_end(slots[at - 1])
     }
+}
+
+// The slots' original extents cover the original positions in the same way, and in order.
+spec fn tiles_original(slots: [Slot], total: Int) -> Bool {
+  if slots.size == 0 { return total == 0 }
+  slots[0].base_start == 0
+    and base_end(slots[slots.size - 1]) == total
+    and (every slot in slots { 0 <= slot.base_start < base_end(slot) <= total })
+    and (every at in 1..slots.size { slots[at].base_start == base_end(slots[at - 1]) })
+    and every later in 0..slots.size {
+      every earlier in 0..later { base_end(slots[earlier]) <= slots[later].base_start }
+    }
+}
+
+// They rise from 0 to a total that's within the limit.
+pub spec fn are_edges(edges: [Size]) -> Bool {
+  edges.size >= 1
+    and edges[0] == 0
+    and edges[edges.size - 1] <= max_extent
+    and every later in 0..edges.size {
+      every earlier in 0..later { edges[earlier] < edges[later] }
+    }
+}
+
+// Each slot's original extent runs from the start of its first item to the end of its last.
+pub spec fn follows_edges(slots: [Slot], edges: [Size]) -> Bool {
+  every slot in slots {
+    items_end(slot) < edges.size
+      and slot.base_start == edges[slot.first]
+      and base_end(slot) == edges[items_end(slot)]
+  }
 }
 
 spec fn in_order(slots: [Slot]) -> Bool {

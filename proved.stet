@@ -1,6 +1,6 @@
 // The README's promises, stated as a user would check them: through the public calls alone. This
 // file is only here for its proofs.
-import ./fisheye { Focus, Lens, Strip }
+import ./fisheye { Focus, Layout, Lens, Strip }
 
 pub proof fn sizes_add_up(
   base_sizes: [Int],
@@ -57,5 +57,30 @@ pub proof fn pointer_keeps_its_item(strip: Strip, pixel: Int, lens: Lens) {
       and before.has_item(item)
       and layout.slot_at(pixel) is some(after)
       and after.has_item(item)
+  }
+}
+
+pub proof fn original_extents_are_the_base_sizes(
+  base_sizes: [Int],
+  length: Int,
+  detail_sizes: [Int],
+  foci: [Focus],
+  lens: Lens,
+) {
+  claim if Strip.new(base_sizes, length, detail_sizes) returns strip {
+    measures(strip.resting, base_sizes)
+  }
+
+  claim if Strip.new(base_sizes, length, detail_sizes) returns strip
+      and strip.magnify(foci, lens) returns layout {
+    measures(layout, base_sizes)
+  }
+}
+
+spec fn measures(layout: Layout, base_sizes: [Int]) -> Bool {
+  layout.base_total == base_sizes.sum() and every slot in layout.slots {
+    slot.first + slot.count <= base_sizes.size
+      and slot.base_start == base_sizes[..slot.first].sum()
+      and slot.base_size == base_sizes[slot.first..slot.first + slot.count].sum()
   }
 }
