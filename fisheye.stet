@@ -7,6 +7,7 @@ pub module
 
 must not panic
 
+import ./extent
 import ./falloff
 import ./layout { Pin }
 import ./midpoint
@@ -21,7 +22,7 @@ pub type Positive = warp.Positive
 pub type Slot = layout.Slot
 
 // The largest length, and the largest total of the base sizes, which is 2^53.
-pub const max_extent = layout.max_extent
+pub const max_extent = extent.max_extent
 
 // Why a strip couldn't be made. `bad_size` holds the item's index.
 pub type StripError = no_items | bad_size(Int) | total_too_large | bad_length

@@ -1,9 +1,9 @@
 // Turns fractional positions into whole pixels. This is the only place where a Layout is made, and
 // its rules hold whatever positions it's given, so no rounding error elsewhere can break them.
 
-// The largest length, and the largest total of the base sizes. Positions are F64s, which can't tell
-// whole numbers apart beyond this.
-pub const max_extent = 1 << 53
+part proofs/mappings
+
+import ./extent { Extent, max_extent, stretched }
 
 // A run of pixels that shows one item, or a bundle of consecutive items.
 pub data Slot {
@@ -19,6 +19,14 @@ pub data Slot {
 pub fn Slot.is_bundle(self) -> Bool { @count > 1 }
 pub fn Slot.has_item(self, item: Int) -> Bool { @first <= item < @first + @count }
 pub fn Slot.has_pixel(self, pixel: Int) -> Bool { @start <= pixel < @start + @size }
+
+fn Slot.drawn(self) -> Extent { Extent { start: @start, end: @start + @size } }
+
+fn Slot.original(self) -> Extent {
+  require 0 <= @base_start <= max_extent, 0 <= @base_size <= max_extent
+
+  Extent { start: @base_start, end: @base_start + @base_size }
+}
 
 pub type Layout {
   pub readonly slots: List<Slot>,
@@ -57,18 +65,34 @@ pub fn Layout.slot_at(self, pixel: Int) -> Slot? {
 // Returns where an original position is drawn, or none if it's outside the strip. Each slot is
 // stretched evenly, so its original edges map exactly to its drawn ones.
 pub fn Layout.to_magnified(self, original: F64) -> F64? {
+  claim (result is not none) == (0.0 <= original <= F64(@base_total))
+  claim if result is some(magnified) {
+    @slots.any(slot => slot.original().has(original) and slot.drawn().has(magnified))
+  }
+
+  claim every slot in @slots {
+    if original == F64(slot.base_start) { result == F64(slot.start) }
+  }
+
   if not (0.0 <= original <= F64(@base_total)) { return none }
   slot = @slots[@slots.partition_point(each => F64(each.base_start) <= original) - 1]
-  fraction = (original - F64(slot.base_start)) / F64(slot.base_size)
-  F64(slot.start) + fraction * F64(slot.size)
+  stretched(original, slot.original(), slot.drawn())
 }
 
 // The inverse of to_magnified. Returns none if the position is outside the strip.
 pub fn Layout.to_original(self, magnified: F64) -> F64? {
+  claim (result is not none) == (0.0 <= magnified <= F64(@length))
+  claim if result is some(original) {
+    @slots.any(slot => slot.drawn().has(magnified) and slot.original().has(original))
+  }
+
+  claim every slot in @slots {
+    if magnified == F64(slot.start) { result == F64(slot.base_start) }
+  }
+
   if not (0.0 <= magnified <= F64(@length)) { return none }
   slot = @slots[@slots.partition_point(each => F64(each.start) <= magnified) - 1]
-  fraction = (magnified - F64(slot.start)) / F64(slot.size)
-  F64(slot.base_start) + fraction * F64(slot.base_size)
+  stretched(magnified, slot.drawn(), slot.original())
 }
 
 // An item that has to be drawn alone, over a given pixel.
