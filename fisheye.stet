@@ -5,6 +5,8 @@
 
 pub module
 
+part proofs/bundles
+
 must not panic
 
 import ./extent
@@ -81,12 +83,29 @@ pub fn Strip.new(base_sizes: [Int], length: Int, detail_sizes: [Int] = []) -> St
 
   claim if succeeds { are_running_totals(result.edges, base_sizes) }
 
+  // Any two neighbors in a bundle add up to less than two pixels, so one is below a pixel.
+  claim if succeeds {
+    every slot in result.resting.slots {
+      every item in slot.first + 1..slot.first + slot.count {
+        (base_sizes[item - 1] + base_sizes[item]) * length < 2 * base_sizes.sum()
+      }
+    }
+  }
+
   if base_sizes.is_empty() { fail :no_items }
   if not (1 <= length <= max_extent) { fail :bad_length }
 
   edges = edges_of(base_sizes)
   even = midpoint.Even { total: edges[base_sizes.size], length }
   resting = layout.pack(edges, length, detail_sizes, none, (from, to) => even.between(from, to))
+  prove every slot in resting.slots {
+    every item in slot.first + 1..slot.first + slot.count {
+      (base_sizes[item - 1] + base_sizes[item]) * length < 2 * base_sizes.sum()
+    }
+  } by {
+    sharing_a_pixel_means_small(base_sizes, edges, even, slot.first, slot.first + slot.count - 1)
+  }
+
   Strip { edges, detail_sizes, resting }
 }
 

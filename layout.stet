@@ -128,6 +128,12 @@ pub fn pack(
   claim has_details(result.slots, detail_sizes)
   claim follows_edges(result.slots, edges) and result.base_total == edges[edges.size - 1]
 
+  // A bundle never reaches past its first item's home.
+  claim every slot in result.slots {
+    home_of(slot.first + slot.count - 1, edges, length, pin, midpoint)
+      <= home_of(slot.first, edges, length, pin, midpoint)
+  }
+
   item_count = edges.size - 1
   var slots = List<Slot>(), first = 0, start = 0
   var home = home_of(0, edges, length, pin, midpoint)
@@ -145,6 +151,12 @@ pub fn pack(
       keeps_pin(slots, pinned.item, pinned.pixel)
         and (first <= pinned.item) == (start <= pinned.pixel)
         and (first == item_count or is_on_its_side(pinned, first, home))
+    }
+
+    invariant first == item_count or home == home_of(first, edges, length, pin, midpoint)
+    invariant every slot in slots {
+      home_of(slot.first + slot.count - 1, edges, length, pin, midpoint)
+        <= home_of(slot.first, edges, length, pin, midpoint)
     }
 
     decreases item_count - first
