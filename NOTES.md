@@ -1,7 +1,7 @@
 # Notes
 
 ## Open questions about the spec
-- **Which item is "under the pointer" when a pixel holds a thousand rows?** We take the middle one of the bundle that's drawn there before magnifying. The first pixel picks the first item and the last pixel the last, so that both ends can be reached.
+- **Which item is "under the pointer" when a pixel holds a thousand rows?** We take the middle one of the bundle that's drawn there before magnifying, or if that's two pixels wide, the middle one of that pixel's half. The first pixel picks the first item and the last pixel the last, so that both ends can be reached.
 - **What stays in place with several foci?** The spec only says for one. We keep the item under the first pointer in place, whatever other foci there are.
 - **Can an item of a pixel or more be bundled?** Only when it shares a pixel with a smaller neighbor. Sizes such as 1.2, 0.1, 1.2, 0.1 and so on have more items than pixels, so some of the larger ones have to share.
 

@@ -111,7 +111,7 @@ pub fn Strip.new(base_sizes: [Int], length: Int, detail_sizes: [Int] = []) -> St
 
 // Returns the item that a pointer at this pixel picks, or none if the pixel is outside the strip.
 // It's one that the resting layout draws there. In a bundle, the first and last pixels of the strip
-// pick its first and last items, and any other pixel picks the item at its middle.
+// pick its first and last items, and any other pixel picks the middle one of its share of them.
 pub fn Strip.item_under(self, pixel: Int) -> Int? {
   claim (result is not none) == (0 <= pixel < @resting.length)
   claim if result is some(item) {

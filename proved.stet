@@ -60,6 +60,17 @@ pub proof fn pointer_keeps_its_item(strip: Strip, pixel: Int, lens: Lens) {
   }
 }
 
+// A pointer that moves forward never picks an earlier item, and only picks the same one in a slot
+// that has fewer items than pixels.
+pub proof fn pointer_moves_through_the_items(strip: Strip, earlier: Int, later: Int) {
+  require 0 <= earlier < later < strip.resting.length
+
+  claim strip.item_under(earlier) is some(a)
+    and strip.item_under(later) is some(b)
+    and strip.resting.slot_at(earlier) is some(slot)
+    and (a < b or (a == b and later < slot.start + slot.size and slot.count < slot.size))
+}
+
 pub proof fn original_extents_are_the_base_sizes(
   base_sizes: [Int],
   length: Int,

@@ -53,10 +53,24 @@ pub fn expect_mappings(layout: Layout, base: [Int]) {
   }
 }
 
+// The item that a pointer picks, by NOTES.md. It spreads the slot's items evenly over its pixels,
+// and walks along them to the middle of the pixel.
+pub fn plain_item_under(resting: Layout, pixel: Int) -> Int {
+  if pixel == 0 { return 0 }
+  if pixel == resting.length - 1 { return resting.item_count - 1 }
+
+  slot =
+    resting.slots.first_where(each => each.has_pixel(pixel)) else panic("it's inside the strip")
+  var passed = 0
+  while 2 * (passed + 1) * slot.size <= (2 * (pixel - slot.start) + 1) * slot.count { passed += 1 }
+  slot.first + passed
+}
+
 // Rule 4: the item that's drawn under a pointer at rest is under it, alone, in the magnified
 // layout.
 pub fn expect_pinned(strip: Strip, layout: Layout, pixel: Int) {
-  item = strip.item_under(pixel) else panic("the pixel is inside the strip")
+  item = plain_item_under(strip.resting, pixel)
+  expect strip.item_under(pixel) == item
   expect strip.resting.slots.any(slot => slot.has_pixel(pixel) and slot.has_item(item))
   expect layout.slots.any(slot => {
     slot.has_pixel(pixel) and slot.first == item and (slot.count == 1 or layout.length == 1)

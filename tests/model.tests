@@ -66,8 +66,8 @@ fn Plain.spread(self, positions: [F64], from: F64, to: F64, room: F64) -> List<F
 
 // Returns the original and magnified positions of a pointer.
 fn plain_pointer(strip: Strip, base: [Int], pixel: Int) -> (F64, F64) {
-  item = strip.item_under(pixel) else panic("the pixel is inside the strip")
-  slot = strip.resting.slots.first_where(each => each.has_pixel(pixel)) else panic("the same")
+  item = helpers.plain_item_under(strip.resting, pixel)
+  slot = strip.resting.slots.first_where(each => each.has_pixel(pixel)) else panic("it's inside")
   along = (F64(pixel) + 0.5) / F64(strip.resting.length)
   through = if slot.count > 1 { along } else { (F64(pixel - slot.start) + along) / F64(slot.size) }
   (F64(base[..item].sum()) + through * F64(base[item]), F64(pixel) + along)

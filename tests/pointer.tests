@@ -7,6 +7,12 @@ test "a pointer picks the middle of a bundle, and can reach both ends" {
   expect strip.item_under(each(-1, 4)) is none
 }
 
+test "each pixel of a two-pixel bundle picks the middle of its own half" {
+  strip = Strip.new([210, 30] + List.filled(6, 1) + [106, 248], 6)
+  expect sizes(strip.resting) == [2, 2, 2] and counts(strip.resting) == [1, 8, 1]
+  expect strip.item_under(2) == 3 and strip.item_under(3) == 7
+}
+
 test "the item under the pointer stays under it, at every pixel" (
   first: BaseSize,
   rest: List<BaseSize>,
