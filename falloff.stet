@@ -34,6 +34,12 @@ pub fn Falloff.flat() -> Falloff { joining([1.0, 1.0]) }
 
 // Joins heights that are evenly spaced from the focus to the radius. Only their ratios matter.
 pub fn Falloff.of_heights(heights: [F64]) -> Falloff fails FalloffError {
+  claim succeeds
+    == (heights.size >= 2
+      and heights[0] > 0.0
+      and heights[0].is_finite()
+      and every at in 1..heights.size { 0.0 <= heights[at] <= heights[at - 1] })
+
   if heights.size < 2 { fail :too_few_heights }
   peak = heights[0]
   if not (peak > 0.0 and peak.is_finite()) { fail :bad_height(0) }

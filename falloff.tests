@@ -14,6 +14,17 @@ test "only the ratios of the heights matter" {
   expect area_within(plateau, 0.5) == 0.5 and area_within(plateau, 1.0) == 0.75
 }
 
+test "the area counts the part of a piece that's within the distance" {
+  ledge = Falloff.of_heights([4.0, 2.0, 2.0])
+  expect area_within(ledge, 0.25) == 0.21875 and area_within(ledge, 0.75) == 0.5
+}
+
+test "a function is looked at in 256 even steps, and they're joined by straight lines" {
+  spike = Falloff.of_curve(d => if d == 0.0 { 1.0 } else { 0.0 })
+  expect area_within(spike, 1.0) == 1.0 / 512.0
+  expect Falloff.of_curve(d => if d == 1.0 { 2.0 } else { 1.0 }) fails :bad_height(256)
+}
+
 test "a curve can be a function" {
   expect (area_within(Falloff.of_curve(d => 1.0 / (1.0 + d)), 1.0) - 2.0.ln()).abs() < 1e-5
 }

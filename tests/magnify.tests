@@ -81,3 +81,17 @@ test "items that a lens gives exactly a pixel aren't bundled, with their centers
     expect sizes_of(layout, 491, 510) == List.filled(19, 1)
   }
 }
+
+// Outward from the focus, the items' mean heights are 7/8, 5/8, 1/2 and 1/2. Each gets 10 pixels,
+// and that much of 80 more.
+test "sizes follow a falloff of my own, between its heights too" {
+  lens = Lens {
+    scale: 9.0,
+    radius: 40.0,
+    falloff: Falloff.of_heights([4.0, 2.0, 2.0]),
+    min_context: 0.1,
+  }
+
+  layout = Strip.new(List.filled(10, 10), 500).magnify([:position(50.0)], lens)
+  expect sizes(layout) == [10, 50, 50, 60, 80, 80, 60, 50, 50, 10]
+}

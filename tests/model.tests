@@ -2,15 +2,44 @@
 import fisheye { Falloff, Focus, Layout, Lens, Strip, max_extent }
 import ./helpers { BaseSize, Length, base_sizes, expect_mappings, expect_pinned, expect_tiling }
 
-// The package draws the smooth curve with straight pieces, and the model doesn't.
+// The package draws the smooth curve and the dome with straight pieces, and the model doesn't.
 const slack = 0.02
 
-type Curve = flat | linear | smooth
+// A user gives `dome` as a function, and `joined` as a list of heights.
+type Curve = flat | linear | smooth | dome | joined(Heights)
+type Heights = List<Percent> where 2 <= it.size <= 6
 type Percent = Int where 0 <= it <= 100
 type Setting = Int where 1 <= it <= 400
 type Place = pointer(Percent) | item(Percent) | position(Percent)
 
-data Plain { curve: Curve, scale: F64, radius: F64, min_context: F64, centers: List<F64> }
+data Plain { curve: Curve, scale: F64, radius: F64, min_context: F64, centers: List<F64> = [] }
+
+// Makes any heights a falloff's, by putting them in order and raising the first above 0.
+fn falling(heights: Heights) -> List<F64> {
+  var ordered = heights.sorted().reversed().map(height => F64(height))
+  ordered[0] = max(ordered[0], 1.0)
+  ordered
+}
+
+fn Curve.falloff(self) -> Falloff {
+  match self {
+    :flat => Falloff.flat()
+    :linear => Falloff.linear()
+    :smooth => Falloff.smooth()
+    :dome => Falloff.of_curve(d => 3.0 - 2.0 * d * d)
+    :joined(heights) => Falloff.of_heights(falling(heights))
+  }
+}
+
+// Straight lines between the heights are the sum of a tent on each one.
+fn joined_height(heights: [F64], d: F64) -> F64 {
+  var total = 0.0
+  for at, height in heights {
+    total += height * max(0.0, 1.0 - (d * F64(heights.size - 1) - F64(at)).abs())
+  }
+
+  total / heights[0]
+}
 
 fn Plain.interest(self, position: F64, radius: F64) -> F64 {
   d = (@centers.map(center => (position - center).abs()).min() else return 0.0) / radius
@@ -19,14 +48,17 @@ fn Plain.interest(self, position: F64, radius: F64) -> F64 {
     :flat => 1.0
     :linear => 1.0 - d
     :smooth => 1.0 - 3.0 * d * d + 2.0 * d * d * d
+    :dome => 1.0 - d * d * 2.0 / 3.0
+    :joined(heights) => joined_height(falling(heights), d)
   }
 }
 
 // The interest is a cubic between the cuts, where Gauss's two-point rule is exact.
 fn Plain.integral(self, from: F64, to: F64, radius: F64) -> F64 {
   var cuts: List<F64> = [from, to], total = 0.0
+  pieces = if @curve is :joined(heights) { heights.size - 1 } else { 1 }
   for at, center in @centers {
-    cuts.extend([center - radius, center, center + radius])
+    for knot in -pieces..=pieces { cuts.push(center + radius * F64(knot) / F64(pieces)) }
     for other in @centers[..at] { cuts.push((center + other) / 2.0) }
   }
 
@@ -110,6 +142,29 @@ fn expect_close(layout: Layout, exact: [F64]) {
   }
 }
 
+// Checks rules 1 to 6, and the sizes, under a lens with the settings in `lens`.
+fn expect_as_plain(base: [Int], length: Int, foci: [Focus], lens: Plain) {
+  strip = Strip.new(base, length, detail_sizes: [1, 4, 12])
+  layout = strip.magnify(foci, Lens {
+    scale: lens.scale,
+    radius: lens.radius,
+    falloff: lens.curve.falloff(),
+    min_context: lens.min_context,
+  })
+
+  centers = foci.map(focus => match focus {
+    :pointer(pixel) => plain_pointer(strip, base, pixel).0
+    :item(item) => F64(base[..item].sum()) + F64(base[item]) / 2.0
+    :position(position) => position
+  })
+
+  pointer = first_pixel(foci).map(pixel => plain_pointer(strip, base, pixel))
+  expect_tiling(layout, base.size, length)
+  expect_close(layout, Plain { ..lens, centers }.edges(base, length, pointer))
+  expect_mappings(layout, base)
+  if first_pixel(foci) is some(pixel) { expect_pinned(strip, layout, pixel) }
+}
+
 test "a layout is the plain version's, in whole pixels" (
   first: BaseSize,
   rest: List<BaseSize>,
@@ -121,31 +176,22 @@ test "a layout is the plain version's, in whole pixels" (
   context: Percent,
 ) {
   base = base_sizes(first, rest)
-  strip = Strip.new(base, length, detail_sizes: [1, 4, 12])
   foci = places.first_items(4).map(place => focus_at(place, base, length))
-  centers = foci.map(focus => match focus {
-    :pointer(pixel) => plain_pointer(strip, base, pixel).0
-    :item(item) => F64(base[..item].sum()) + F64(base[item]) / 2.0
-    :position(position) => position
-  })
 
   // The settings are relative to the strip, so that most of them have a visible effect.
-  scale = F64(zoom) / 10.0 * F64(length) / F64(base.sum())
-  radius = F64(reach) / 300.0 * F64(base.sum())
-  min_context = F64(context) / 100.0
-  falloff = match curve {
-    :flat => Falloff.flat()
-    :linear => Falloff.linear()
-    :smooth => Falloff.smooth()
-  }
+  expect_as_plain(base, length, foci, Plain {
+    curve,
+    scale: F64(zoom) / 10.0 * F64(length) / F64(base.sum()),
+    radius: F64(reach) / 300.0 * F64(base.sum()),
+    min_context: F64(context) / 100.0,
+  })
+}
 
-  layout = strip.magnify(foci, Lens { scale, radius, falloff, min_context })
-  plain = Plain { curve, scale, radius, min_context, centers }
-  pointer = first_pixel(foci).map(pixel => plain_pointer(strip, base, pixel))
-  expect_tiling(layout, base.size, length)
-  expect_close(layout, plain.edges(base, length, pointer))
-  expect_mappings(layout, base)
-  if first_pixel(foci) is some(pixel) { expect_pinned(strip, layout, pixel) }
+test "a falloff of my own gives the plain version's layout" {
+  curve: Curve = each(:dome, :joined([100, 50]), :joined([80, 80, 0]), :joined([90, 30, 20, 0, 0]))
+  foci: List<Focus> = each([:item(30)], [:pointer(100)], [:item(35), :position(280.0), :pointer(9)])
+  plain = Plain { curve, scale: 1.5, radius: each(80.0, 900.0), min_context: 0.25 }
+  expect_as_plain(List.filled(60, 10), 300, foci, plain)
 }
 
 test "extreme lenses and strips still keep the rules" {
