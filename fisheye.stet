@@ -181,6 +181,7 @@ fn first_pointer(foci: [Focus]) -> Int? {
 // The point under the pointer doesn't move, so each side of it is magnified in its own pixels.
 fn Strip.magnify_pinned(self, pointer: Pointer, centers: [F64], lens: Lens) -> Layout {
   require @edges.size >= 2, pointer.pin.fits(@edges.size - 1, @resting.length)
+  proved require warp.never_falls(centers)
 
   (original_before, original_after) = span_to(@resting.base_total).split(pointer.original)
   (pixels_before, pixels_after) = span_to(@resting.length).split(pointer.magnified)

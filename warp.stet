@@ -88,8 +88,10 @@ fn Warp.even(original: Span, magnified: Span) -> Warp { Warp { original, magnifi
 // Whether it magnifies nothing.
 pub fn Warp.is_even(self) -> Bool { @bulge is none }
 
-// `foci` are original positions, in order.
+// `foci` are original positions.
 pub fn Warp.new(original: Span, magnified: Span, foci: [F64], lens: Lens) -> Warp {
+  proved require never_falls(foci)
+
   room = magnified.size()
   resting_scale = room / original.size()
   spare = room * (1.0 - lens.min_context)
@@ -142,4 +144,8 @@ pub fn Warp.at(self, position: F64) -> F64 {
   }
 
   @magnified.start + by_interest + even_pixels * (position - @original.start) / @original.size()
+}
+
+pub spec fn never_falls(positions: [F64]) -> Bool {
+  every at in 1..positions.size { not (positions[at] < positions[at - 1]) }
 }

@@ -27,6 +27,12 @@ test "each of several foci gets the scale, in whatever order they come" {
   expect sizes(layout) == [40, 10, 10, 10, 40, 10]
 }
 
+test "each of a thousand foci gets the scale" {
+  foci: List<Focus> = List.filled_by(1000, at => :item(at * 387 % 1000 * 3 + 1))
+  layout = Strip.new(List.filled(3000, 20), 60_000).magnify(foci, flat_lens(2.0, 10.0))
+  expect sizes(layout) == List.filled_by(3000, item => if item % 3 == 1 { 40 } else { 10 })
+}
+
 test "lenses that overlap don't add up" {
   strip = Strip.new(List.filled(5, 20), 100)
   expect sizes(strip.magnify([:item(1), :item(1)], flat_lens(2.0, 10.0))) == [15, 40, 15, 15, 15]

@@ -57,9 +57,13 @@ fn Plain.interest(self, position: F64, radius: F64) -> F64 {
 fn Plain.integral(self, from: F64, to: F64, radius: F64) -> F64 {
   var cuts: List<F64> = [from, to], total = 0.0
   pieces = if @curve is :joined(heights) { heights.size - 1 } else { 1 }
-  for at, center in @centers {
+  for center in @centers {
     for knot in -pieces..=pieces { cuts.push(center + radius * F64(knot) / F64(pieces)) }
-    for other in @centers[..at] { cuts.push((center + other) / 2.0) }
+
+    // The nearest focus changes halfway to the next one.
+    if @centers.filter(other => other > center).min() is some(next) {
+      cuts.push((center + next) / 2.0)
+    }
   }
 
   inside = cuts.filter(cut => from <= cut <= to).sorted()
@@ -176,7 +180,7 @@ test "a layout is the plain version's, in whole pixels" (
   context: Percent,
 ) {
   base = base_sizes(first, rest)
-  foci = places.first_items(4).map(place => focus_at(place, base, length))
+  foci = places.map(place => focus_at(place, base, length))
 
   // The settings are relative to the strip, so that most of them have a visible effect.
   expect_as_plain(base, length, foci, Plain {
@@ -192,6 +196,13 @@ test "a falloff of my own gives the plain version's layout" {
   foci: List<Focus> = each([:item(30)], [:pointer(100)], [:item(35), :position(280.0), :pointer(9)])
   plain = Plain { curve, scale: 1.5, radius: each(80.0, 900.0), min_context: 0.25 }
   expect_as_plain(List.filled(60, 10), 300, foci, plain)
+}
+
+test "many foci, in no order, give the plain version's layout" {
+  var foci: List<Focus> = List.filled_by(each(5, 9, 33), at => :item((at * 37 + 50) % 100))
+  if each(false, true) { foci.extend([:pointer(250), :position(3.0), :pointer(20)]) }
+  plain = Plain { curve: :linear, scale: 2.0, radius: 25.0, min_context: 0.25 }
+  expect_as_plain(List.filled(100, 10), 600, foci, plain)
 }
 
 test "extreme lenses and strips still keep the rules" {
