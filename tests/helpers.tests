@@ -1,4 +1,4 @@
-import fisheye { Layout, Strip }
+import fisheye { Layout, Slot, Strip }
 
 // Tiny and large items are both common, so that they're often neighbors.
 pub type BaseSize = tiny | small(Small) | large(Large)
@@ -30,18 +30,41 @@ pub fn expect_tiling(layout: Layout, item_count: Int, length: Int) {
   expect item == item_count and pixel == length
 }
 
-// Rule 6: the mappings take each slot's original edges to its drawn ones and back, never reverse
-// two positions, and undo each other.
-pub fn expect_mappings(layout: Layout, base: [Int]) {
+// Rule 6, on a strip of any size: the mappings take each slot's original edges to its drawn ones
+// and back, stretch it evenly, and undo each other.
+pub fn expect_slots_map(layout: Layout, base: [Int]) {
   for slot in layout.slots {
     expect slot.base_start == base[..slot.first].sum()
     expect slot.base_size == base[slot.first..slot.first + slot.count].sum()
     expect layout.to_magnified(F64(slot.base_start)) == F64(slot.start)
     expect layout.to_original(F64(slot.start)) == F64(slot.base_start)
+    for fraction in [0.01, 0.3, 0.5, 0.99] { expect_round_trips(layout, slot, fraction) }
   }
 
   expect layout.to_magnified(F64(base.sum())) == F64(layout.length)
   expect layout.to_original(F64(layout.length)) == F64(base.sum())
+}
+
+fn expect_round_trips(layout: Layout, slot: Slot, fraction: F64) {
+  (base_size, size) = (F64(slot.base_size), F64(slot.size))
+  original = F64(slot.base_start) + fraction * base_size
+  magnified = F64(slot.start) + fraction * size
+
+  // A few roundings of each position, as a fraction of the slot.
+  error = 4.0 * F64.epsilon() * (original / base_size + magnified / size)
+  drawn = layout.to_magnified(original) else panic("it's inside the strip")
+  expect (drawn - magnified).abs() <= error * size
+  expect layout.to_original(drawn) is some(back) and (back - original).abs() <= error * base_size
+
+  source = layout.to_original(magnified) else panic("it's inside the strip")
+  expect (source - original).abs() <= error * base_size
+  expect layout.to_magnified(source) is some(again) and (again - magnified).abs() <= error * size
+}
+
+// On a small strip they also keep positions apart, and a round trip is within a millionth of a
+// pixel.
+pub fn expect_mappings(layout: Layout, base: [Int]) {
+  expect_slots_map(layout, base)
 
   var previous = -1.0
   for step in 0..=100 {

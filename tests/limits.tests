@@ -1,6 +1,29 @@
 // The rules on strips so long that an F64 can barely tell one position from the next.
 import fisheye { Focus, Lens, Strip, max_extent }
-import ./helpers { counts, sizes }
+import ./helpers { BaseSize, Length, base_sizes, counts, expect_slots_map, sizes }
+import ./model { Curve, Heights, Percent, Place, Plain, Setting, compared_with_plain, focus_at }
+
+type Room = screen(Length) | billions(Length) | third_of_limit(Length) | limit(Length)
+
+fn Room.pixels(self) -> Int {
+  match self {
+    :screen(n) => n
+    :billions(n) => 999_999_937 * n
+    :third_of_limit(n) => max_extent / 3 + n
+    :limit(n) => max_extent + 1 - n
+  }
+}
+
+// Enlarges all but the tiny items, until the total is nearly the limit.
+fn enlarged(base: [Int]) -> List<Int> {
+  base.map(size => if size == 1 { 1 } else { size * (max_extent / base.sum()) })
+}
+
+fn expect_rules(base: [Int], length: Int, foci: [Focus], lens: Plain) {
+  // This is the precision that README.md gives for a layout under a lens.
+  rounding = F64(length) * 1e-14
+  expect_slots_map(compared_with_plain(base, length, foci, lens, rounding), base)
+}
 
 test "items that fit exactly keep their base sizes, at the far end of the longest strips" {
   base = [each(1 << 52, max_extent - 101, max_extent - 100)] + List.filled(100, 1)
@@ -14,4 +37,72 @@ test "items of exactly a pixel aren't bundled on a long strip, with their center
 
   foci: List<Focus> = each([], [:item(500)])
   expect strip.magnify(foci, Lens { scale: 0.5, radius: 10.0 }).slots == strip.resting.slots
+}
+
+test "a vast strip at rest keeps the rules exactly" (
+  first: BaseSize,
+  rest: List<BaseSize>,
+  room: Room,
+) {
+  base = enlarged(base_sizes(first, rest))
+  resting = Strip.new(base, room.pixels()).resting
+  expect_slots_map(resting, base)
+
+  (length, total) = (i128(room.pixels()), i128(base.sum()))
+  homes = List.filled_by(
+    base.size,
+    item => i128(2 * base[..item].sum() + base[item]) * length / (2 * total),
+  )
+  for slot in resting.slots {
+    expect -total <= i128(slot.start) * total - i128(slot.base_start) * length <= total
+    expect homes.find(homes[slot.first]) == slot.first
+    expect homes.count(home => home == homes[slot.first]) == slot.count
+    expect slot.count == 1 or slot.size <= 2
+  }
+}
+
+// Only straight pieces are the same in the model, to the pixel, at these lengths.
+test "a wide lens on a vast strip gives the plain version's layout" (
+  first: BaseSize,
+  rest: List<BaseSize>,
+  room: Room,
+  places: List<Place>,
+  heights: Heights,
+  zoom: Setting,
+  reach: Setting,
+  context: Percent,
+) {
+  base = enlarged(base_sizes(first, rest))
+  length = room.pixels()
+  expect_rules(base, length, places.map(place => focus_at(place, base, length)), Plain {
+    curve: :joined(heights),
+    scale: F64(zoom) / 10.0 * F64(length) / F64(base.sum()),
+    radius: F64(reach) / 300.0 * F64(base.sum()),
+    min_context: F64(context) / 100.0,
+  })
+}
+
+test "a lens on small items far along a vast strip gives the plain version's layout" (
+  first: BaseSize,
+  rest: List<BaseSize>,
+  are_last: Bool,
+  room: Room,
+  places: List<Place>,
+  curve: Curve,
+  zoom: Setting,
+  reach: Setting,
+) {
+  small = base_sizes(first, rest)
+  after: List<Int> = if are_last { [] } else { [max_extent / 3] }
+  before = max_extent - small.sum() - after.sum()
+  base = [before] + small + after
+  resting = Strip.new(base, room.pixels()).resting
+  foci: List<Focus> = places.map(place => match focus_at(place, small, small.size) {
+    :pointer(item) => :pointer(resting.slot_of(item + 1)?.start else panic("it's an item"))
+    :item(item) => :item(item + 1)
+    :position(position) => :position(F64(before) + position)
+  })
+
+  lens = Plain { curve, scale: F64(zoom) / 100.0, radius: F64(reach), min_context: 0.25 }
+  expect_rules(base, room.pixels(), foci, lens)
 }

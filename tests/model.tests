@@ -3,16 +3,16 @@ import fisheye { Falloff, Focus, Layout, Lens, Strip, max_extent }
 import ./helpers { BaseSize, Length, base_sizes, expect_mappings, expect_pinned, expect_tiling }
 
 // The package draws the smooth curve and the dome with straight pieces, and the model doesn't.
-const slack = 0.02
+const curve_slack = 0.02
 
 // A user gives `dome` as a function, and `joined` as a list of heights.
-type Curve = flat | linear | smooth | dome | joined(Heights)
-type Heights = List<Percent> where 2 <= it.size <= 6
-type Percent = Int where 0 <= it <= 100
-type Setting = Int where 1 <= it <= 400
-type Place = pointer(Percent) | item(Percent) | position(Percent)
+pub type Curve = flat | linear | smooth | dome | joined(Heights)
+pub type Heights = List<Percent> where 2 <= it.size <= 6
+pub type Percent = Int where 0 <= it <= 100
+pub type Setting = Int where 1 <= it <= 400
+pub type Place = pointer(Percent) | item(Percent) | position(Percent)
 
-data Plain { curve: Curve, scale: F64, radius: F64, min_context: F64, centers: List<F64> = [] }
+pub data Plain { curve: Curve, scale: F64, radius: F64, min_context: F64, centers: List<F64> = [] }
 
 // Makes any heights a falloff's, by putting them in order and raising the first above 0.
 fn falling(heights: Heights) -> List<F64> {
@@ -41,10 +41,8 @@ fn joined_height(heights: [F64], d: F64) -> F64 {
   total / heights[0]
 }
 
-fn Plain.interest(self, position: F64, radius: F64) -> F64 {
-  d = (@centers.map(center => (position - center).abs()).min() else return 0.0) / radius
-  if d > 1.0 { return 0.0 }
-  match @curve {
+fn Curve.height(self, d: F64) -> F64 {
+  match self {
     :flat => 1.0
     :linear => 1.0 - d
     :smooth => 1.0 - 3.0 * d * d + 2.0 * d * d * d
@@ -53,24 +51,36 @@ fn Plain.interest(self, position: F64, radius: F64) -> F64 {
   }
 }
 
-// The interest is a cubic between the cuts, where Gauss's two-point rule is exact.
+// Adds up each focus's interest, as far as halfway to any other. Distances are measured from that
+// focus, which keeps them exact however far along the strip it is.
 fn Plain.integral(self, from: F64, to: F64, radius: F64) -> F64 {
-  var cuts: List<F64> = [from, to], total = 0.0
-  pieces = if @curve is :joined(heights) { heights.size - 1 } else { 1 }
-  for center in @centers {
-    for knot in -pieces..=pieces { cuts.push(center + radius * F64(knot) / F64(pieces)) }
+  var total = 0.0
+  for at, center in @centers {
+    if @centers[..at].has(center) { continue }
 
-    // The nearest focus changes halfway to the next one.
-    if @centers.filter(other => other > center).min() is some(next) {
-      cuts.push((center + next) / 2.0)
+    var low = from - center, high = to - center
+    for other in @centers {
+      if other < center { low = max(low, (other - center) / 2.0) }
+      if other > center { high = min(high, (other - center) / 2.0) }
     }
+
+    total += @curve.integral(low, high, radius)
   }
 
-  inside = cuts.filter(cut => from <= cut <= to).sorted()
-  for at in 1..inside.size {
-    half = (inside[at] - inside[at - 1]) / 2.0
+  total
+}
+
+// Each piece of a curve is a cubic, for which Gauss's two-point rule is exact.
+fn Curve.integral(self, from: F64, to: F64, radius: F64) -> F64 {
+  pieces = if self is :joined(heights) { heights.size - 1 } else { 1 }
+  var total = 0.0
+  for piece in -pieces..pieces {
+    start = max(from, radius * F64(piece) / F64(pieces))
+    half = (min(to, radius * F64(piece + 1) / F64(pieces)) - start) / 2.0
+    if half <= 0.0 { continue }
+
     for side in [-1.0, 1.0] {
-      total += half * @interest(inside[at] - half + side * half / 3.0.sqrt(), radius)
+      total += half * @height((start + half + side * half / 3.0.sqrt()).abs() / radius)
     }
   }
 
@@ -89,8 +99,9 @@ fn Plain.spread(self, positions: [F64], from: F64, to: F64, room: F64) -> List<F
 
   least = resting * @min_context
   var low = 0.0, high = @radius
-  for _ in 0..50 {
+  for _ in 0..200 {
     middle = (low + high) / 2.0
+    if not (low < middle < high) { break }
     needed = least * (to - from) + (@scale - least) * @integral(from, to, middle)
     if needed > room { high = middle } else { low = middle }
   }
@@ -100,29 +111,31 @@ fn Plain.spread(self, positions: [F64], from: F64, to: F64, room: F64) -> List<F
   positions.map(x => context * (x - from) + (@scale - context) * @integral(from, x, high))
 }
 
-// Returns the original and magnified positions of a pointer.
-fn plain_pointer(strip: Strip, base: [Int], pixel: Int) -> (F64, F64) {
+data Pointer { item: Int, pixel: F64, original: F64, magnified: F64 }
+
+fn plain_pointer(strip: Strip, base: [Int], pixel: Int) -> Pointer {
   item = helpers.plain_item_under(strip.resting, pixel)
   slot = strip.resting.slots.first_where(each => each.has_pixel(pixel)) else panic("it's inside")
   along = (F64(pixel) + 0.5) / F64(strip.resting.length)
   through = if slot.count > 1 { along } else { (F64(pixel - slot.start) + along) / F64(slot.size) }
-  (F64(base[..item].sum()) + through * F64(base[item]), F64(pixel) + along)
+  original = F64(base[..item].sum()) + through * F64(base[item])
+  Pointer { item, pixel: F64(pixel), original, magnified: F64(pixel) + along }
 }
 
 // Returns where each item would start if pixels could be split, and then the length.
-fn Plain.edges(self, base: [Int], length: Int, pointer: (F64, F64)?) -> List<F64> {
+fn Plain.edges(self, base: [Int], length: Int, pointer: Pointer?) -> List<F64> {
   edges = List.filled_by(base.size + 1, item => F64(base[..item].sum()))
   total = F64(base.sum())
-  (original, magnified) = pointer else return @spread(edges, 0.0, total, F64(length))
-  before = @spread(edges.filter(x => x <= original), 0.0, original, magnified)
-  after = @spread(edges.filter(x => x > original), original, total, F64(length) - magnified)
+  Pointer { item, pixel, original, magnified } =
+    pointer else return @spread(edges, 0.0, total, F64(length))
+  before = @spread(edges[..item + 1], 0.0, original, magnified)
+  after = @spread(edges[item + 1..base.size], original, total, F64(length) - magnified)
 
   // No other item has any of the pointer's pixel.
-  pixel = magnified.floor()
-  before.map(x => min(x, pixel)) + after.map(x => max(magnified + x, pixel + 1.0))
+  before.map(x => min(x, pixel)) + after.map(x => max(magnified + x, pixel + 1.0)) + [F64(length)]
 }
 
-fn focus_at(place: Place, base: [Int], length: Int) -> Focus {
+pub fn focus_at(place: Place, base: [Int], length: Int) -> Focus {
   match place {
     :pointer(percent) => :pointer((length - 1) * percent / 100)
     :item(percent) => :item((base.size - 1) * percent / 100)
@@ -135,7 +148,7 @@ fn first_pixel(foci: [Focus]) -> Int? {
 }
 
 // Rule 5, and that rounding moves no edge by more than a pixel.
-fn expect_close(layout: Layout, exact: [F64]) {
+fn expect_close(layout: Layout, exact: [F64], slack: F64) {
   for slot in layout.slots {
     expect (F64(slot.start) - exact[slot.first]).abs() <= 1.0 + slack
     expect slot.count == 1 or slot.size <= 2
@@ -148,6 +161,18 @@ fn expect_close(layout: Layout, exact: [F64]) {
 
 // Checks rules 1 to 6, and the sizes, under a lens with the settings in `lens`.
 fn expect_as_plain(base: [Int], length: Int, foci: [Focus], lens: Plain) {
+  expect_mappings(compared_with_plain(base, length, foci, lens, rounding: 0.0), base)
+}
+
+// Returns the layout, having checked rules 1 to 5 and the sizes. `rounding` is how many pixels F64s
+// may be out by.
+pub fn compared_with_plain(
+  base: [Int],
+  length: Int,
+  foci: [Focus],
+  lens: Plain,
+  rounding: F64,
+) -> Layout {
   strip = Strip.new(base, length, detail_sizes: [1, 4, 12])
   layout = strip.magnify(foci, Lens {
     scale: lens.scale,
@@ -157,16 +182,20 @@ fn expect_as_plain(base: [Int], length: Int, foci: [Focus], lens: Plain) {
   })
 
   centers = foci.map(focus => match focus {
-    :pointer(pixel) => plain_pointer(strip, base, pixel).0
+    :pointer(pixel) => plain_pointer(strip, base, pixel).original
     :item(item) => F64(base[..item].sum()) + F64(base[item]) / 2.0
     :position(position) => position
   })
 
   pointer = first_pixel(foci).map(pixel => plain_pointer(strip, base, pixel))
   expect_tiling(layout, base.size, length)
-  expect_close(layout, Plain { ..lens, centers }.edges(base, length, pointer))
-  expect_mappings(layout, base)
+  expect_close(
+    layout,
+    Plain { ..lens, centers }.edges(base, length, pointer),
+    curve_slack + rounding,
+  )
   if first_pixel(foci) is some(pixel) { expect_pinned(strip, layout, pixel) }
+  layout
 }
 
 test "a layout is the plain version's, in whole pixels" (
@@ -215,6 +244,7 @@ test "extreme lenses and strips still keep the rules" {
       layout = strip.magnify([:pointer(pixel), :item(0)], lens)
       expect_tiling(layout, base.size, length)
       expect_pinned(strip, layout, pixel)
+      helpers.expect_slots_map(layout, base)
     }
   }
 }
