@@ -12,7 +12,7 @@ must not panic
 import ./extent
 import ./falloff
 import ./layout { Pin }
-import ./midpoint
+import ./midpoint { Even }
 import ./warp { Span, Warp }
 
 pub type Falloff = falloff.Falloff
@@ -96,7 +96,7 @@ pub fn Strip.new(base_sizes: [Int], length: Int, detail_sizes: [Int] = []) -> St
   if not (1 <= length <= max_extent) { fail :bad_length }
 
   edges = edges_of(base_sizes)
-  even = midpoint.Even { total: edges[base_sizes.size], length }
+  even = Even.new(edges[base_sizes.size], length)
   resting = layout.pack(edges, length, detail_sizes, none, (from, to) => even.between(from, to))
   prove every slot in resting.slots {
     every item in slot.first + 1..slot.first + slot.count {
@@ -156,10 +156,12 @@ pub fn Strip.magnify(self, foci: [Focus], lens: Lens) -> Layout fails FocusOutsi
     return @magnify_pinned(@pointer_at(pixel) else never, centers, lens)
   }
 
-  whole = Warp.new(span_to(@resting.base_total), span_to(@resting.length), centers, lens)
+  whole = Warp.new(span_to(@resting.base_total), F64(@resting.length), centers, lens)
   if whole.is_even() { return @resting }
+
+  even = @even()
   layout.pack(@edges, @resting.length, @detail_sizes, none, (from, to) => {
-    midpoint.warped(from, to, position => whole.at(position))
+    midpoint.warped(from, to, position => even.at(position).moved(whole.shift(F64(position))))
   })
 }
 
@@ -183,22 +185,37 @@ fn Strip.magnify_pinned(self, pointer: Pointer, centers: [F64], lens: Lens) -> L
   require @edges.size >= 2, pointer.pin.fits(@edges.size - 1, @resting.length)
   proved require warp.never_falls(centers)
 
+  pixel: Size = pointer.pin.pixel
+  next_pixel: Size = pixel + 1
   (original_before, original_after) = span_to(@resting.base_total).split(pointer.original)
-  (pixels_before, pixels_after) = span_to(@resting.length).split(pointer.magnified)
-  before = Warp.new(original_before, pixels_before, centers, lens)
-  after = Warp.new(original_after, pixels_after, centers, lens)
+  before = Warp.new(original_before, F64(pixel) + pointer.along, centers, lens)
+  after = Warp.new(original_after, F64(@resting.length - pixel) - pointer.along, centers, lens)
+
+  // The pointer is anchored to its slot as drawn, which is this far from its exact resting place.
+  // The difference fades out toward each end.
+  even = @even()
+  whole = pointer.original.to_int_clamped(0, max_extent)
+  at_rest = even.at(whole).moved((pointer.original - F64(whole)) * even.scale)
+  drift = at_rest.distance_to(pixel) + pointer.along
+
   layout.pack(@edges, @resting.length, @detail_sizes, pointer.pin, (from, to) => {
-    // The pointer's item takes the whole of its pixel, so its neighbors are judged by what's left.
-    midpoint.warped(from, to, position => if position <= pointer.original {
-      min(before.at(position), F64(pointer.pin.pixel))
-    } else {
-      max(after.at(position), F64(pointer.pin.pixel) + 1.0)
+    midpoint.warped(from, to, edge => {
+      (place, position) = (even.at(edge), F64(edge))
+
+      // The pointer's item takes all of its pixel, so its neighbors are judged by what's left.
+      if position <= pointer.original {
+        shift = before.shift(position) + drift * original_before.fraction_at(position)
+        place.moved(min(shift, place.distance_to(pixel)))
+      } else {
+        shift = after.shift(position) + drift * (1.0 - original_after.fraction_at(position))
+        place.moved(max(shift, place.distance_to(next_pixel)))
+      }
     })
   })
 }
 
-// What a pointer is over, and its exact place in both kinds of position.
-data Pointer { pin: Pin, original: F64, magnified: F64 }
+// What a pointer is over, its original position, and how far through its pixel it is.
+data Pointer { pin: Pin, original: F64, along: F64 }
 
 fn Strip.pointer_at(self, pixel: Int) -> Pointer? {
   item = try @item_under(pixel)
@@ -213,11 +230,7 @@ fn Strip.pointer_at(self, pixel: Int) -> Pointer? {
     (F64(pixel - slot.start) + along) / F64(slot.size)
   }
 
-  Pointer {
-    pin: Pin { item, pixel },
-    original: @position_in(item, fraction),
-    magnified: F64(pixel) + along,
-  }
+  Pointer { pin: Pin { item, pixel }, original: @position_in(item, fraction), along }
 }
 
 // Returns the original position of a focus, or none if it's outside the strip.
@@ -236,6 +249,8 @@ fn Strip.position_in(self, item: Int, fraction: F64) -> F64 {
 
   F64(@edges[item]) + fraction * F64(@edges[item + 1] - @edges[item])
 }
+
+fn Strip.even(self) -> Even { Even.new(@resting.base_total, @resting.length) }
 
 fn span_to(end: Int) -> Span { Span { start: 0.0, end: F64(end) } }
 

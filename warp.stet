@@ -1,4 +1,4 @@
-// Says where each original position would be drawn if pixels could be split.
+// Says how far a lens would move each original position if pixels could be split.
 //
 // The interest at a position is the falloff's height at its distance from the nearest focus. Some
 // of the pixels are shared out by interest, just enough to give each focus the lens's scale, and
@@ -23,10 +23,11 @@ pub data Lens {
 
 pub type Fraction = F64 where 0.0 <= it <= 1.0
 
-// A range of original or magnified positions.
+// A range of original positions.
 pub data Span { start: F64, end: F64 }
 
 fn Span.size(self) -> F64 { @end - @start }
+pub fn Span.fraction_at(self, position: F64) -> F64 { (position - @start) / @size() }
 
 pub fn Span.split(self, at: F64) -> (Span, Span) {
   (Span { start: @start, end: at }, Span { start: at, end: @end })
@@ -77,26 +78,25 @@ fn nearest_index(sorted: [F64], position: F64) -> Int {
   after - 1
 }
 
-// Spreads a span of original positions over a span of pixels.
-pub type Warp { original: Span, magnified: Span, bulge: Bulge? }
+// Spreads a span of original positions over some pixels.
+pub type Warp { original: Span, bulge: Bulge? }
 
 // The pixels that are shared out by interest.
 type Bulge { pixels: F64, interest: Interest, at_start: F64, total: F64 }
 
-fn Warp.even(original: Span, magnified: Span) -> Warp { Warp { original, magnified, bulge: none } }
+fn Warp.even(original: Span) -> Warp { Warp { original, bulge: none } }
 
 // Whether it magnifies nothing.
 pub fn Warp.is_even(self) -> Bool { @bulge is none }
 
-// `foci` are original positions.
-pub fn Warp.new(original: Span, magnified: Span, foci: [F64], lens: Lens) -> Warp {
+// `room` is in pixels, and `foci` are original positions.
+pub fn Warp.new(original: Span, room: F64, foci: [F64], lens: Lens) -> Warp {
   proved require never_falls(foci)
 
-  room = magnified.size()
   resting_scale = room / original.size()
   spare = room * (1.0 - lens.min_context)
   if foci.is_empty() or not (lens.scale > resting_scale and spare > 0.0) {
-    return Warp.even(original, magnified)
+    return Warp.even(original)
   }
 
   // With this much interest, the foci have their scale and the spare pixels are all used.
@@ -104,7 +104,7 @@ pub fn Warp.new(original: Span, magnified: Span, foci: [F64], lens: Lens) -> War
   radius = narrowed_radius(original, foci, lens, affordable)
   interest = Interest.new(foci, lens.falloff, radius)
   total = interest.within(original)
-  if not (total > 0.0) { return Warp.even(original, magnified) }  // A tiny radius has underflowed.
+  if not (total > 0.0) { return Warp.even(original) }  // A tiny radius has underflowed.
 
   // Otherwise solve (room - pixels) / original.size() + pixels / total == lens.scale.
   pixels = if total >= affordable {
@@ -114,7 +114,7 @@ pub fn Warp.new(original: Span, magnified: Span, foci: [F64], lens: Lens) -> War
   }
 
   bulge = Bulge { pixels, at_start: interest.up_to(original.start), interest, total }
-  Warp { original, magnified, bulge }
+  Warp { original, bulge }
 }
 
 // Returns the lens's radius, or if that takes in too much interest, the least radius that takes in
@@ -135,15 +135,11 @@ fn narrowed_radius(span: Span, foci: [F64], lens: Lens, affordable: F64) -> F64 
   F64.from_bits(high)
 }
 
-// Returns the magnified position of an original one that's inside the warp's span.
-pub fn Warp.at(self, position: F64) -> F64 {
-  var even_pixels = @magnified.size(), by_interest = 0.0
-  if @bulge is some(bulge) {
-    even_pixels -= bulge.pixels
-    by_interest = bulge.pixels * ((bulge.interest.up_to(position) - bulge.at_start) / bulge.total)
-  }
-
-  @magnified.start + by_interest + even_pixels * (position - @original.start) / @original.size()
+// Returns how many pixels a position in the warp's span moves, from where an even spread puts it.
+pub fn Warp.shift(self, position: F64) -> F64 {
+  bulge = @bulge else return 0.0
+  by_interest = (bulge.interest.up_to(position) - bulge.at_start) / bulge.total
+  bulge.pixels * (by_interest - @original.fraction_at(position))
 }
 
 pub spec fn never_falls(positions: [F64]) -> Bool {

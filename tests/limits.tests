@@ -1,5 +1,5 @@
 // The rules on strips so long that an F64 can barely tell one position from the next.
-import fisheye { Focus, Lens, Strip, max_extent }
+import fisheye { Falloff, Focus, Lens, Strip, max_extent }
 import ./helpers { BaseSize, Length, base_sizes, counts, expect_slots_map, sizes }
 import ./model { Curve, Heights, Percent, Place, Plain, Setting, compared_with_plain, focus_at }
 
@@ -39,6 +39,24 @@ test "items of exactly a pixel aren't bundled on a long strip, with their center
   expect strip.magnify(foci, Lens { scale: 0.5, radius: 10.0 }).slots == strip.resting.slots
 }
 
+test "items that a lens gives a pixel or more aren't bundled, far along the longest strips" {
+  base = [max_extent - 2000] + List.filled(2000, 1)
+  strip = Strip.new(base, each(600, 1 << 40, max_extent / 3, max_extent / 10 * 9))
+  pixel = strip.resting.slot_of(1000)?.start else panic("it's an item")
+  pointed = helpers.plain_item_under(strip.resting, pixel)
+  (focus, item) = each((Focus.item(1000), 1000), (Focus.pointer(pixel), pointed))
+  lens = Lens { scale: each(1.0, 1.1, 1.5), radius: 50.0, falloff: Falloff.flat() }
+  layout = strip.magnify([focus], lens)
+  for near in item - 45..=item { expect layout.slot_of(near)?.count == 1 }
+}
+
+test "an item of three pixels isn't bundled beside a pointer, at the end of the longest strips" {
+  strip = Strip.new([max_extent - 125, 1, 111, 12, 1], max_extent - 253)
+  pixel = strip.resting.slot_of(1)?.start else panic("it's an item")
+  lens = Lens { scale: 1.82, radius: 117.0, falloff: Falloff.linear() }
+  expect counts(strip.magnify([:pointer(pixel)], lens)) == [1, 1, 1, 1, 1]
+}
+
 test "a vast strip at rest keeps the rules exactly" (
   first: BaseSize,
   rest: List<BaseSize>,
@@ -59,6 +77,19 @@ test "a vast strip at rest keeps the rules exactly" (
     expect homes.count(home => home == homes[slot.first]) == slot.count
     expect slot.count == 1 or slot.size <= 2
   }
+}
+
+test "a lens that's barely above the resting scale still moves edges on a long strip" {
+  base = enlarged([1, 195, 1, 199])
+  (length, total) = (1_999_999_874, F64(base.sum()))
+  lens = Plain {
+    curve: :linear,
+    scale: F64(length) / total,
+    radius: 0.41 * total,
+    min_context: 0.0,
+  }
+
+  expect_rules(base, length, [:pointer(length / 100)], lens)
 }
 
 // Only straight pieces are the same in the model, to the pixel, at these lengths.

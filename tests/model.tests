@@ -91,11 +91,7 @@ fn Curve.integral(self, from: F64, to: F64, radius: F64) -> F64 {
 // there's no interest and the lens's scale at a focus, and `context` is whatever fills the room.
 fn Plain.spread(self, positions: [F64], from: F64, to: F64, room: F64) -> List<F64> {
   resting = room / (to - from)
-
-  // Within rounding error of the resting scale, the formula for `context` could be 0 / 0.
-  if @scale <= resting * (1.0 + 1e-9) or @centers.is_empty() {
-    return positions.map(x => (x - from) * resting)
-  }
+  if @scale <= resting or @centers.is_empty() { return positions.map(x => (x - from) * resting) }
 
   least = resting * @min_context
   var low = 0.0, high = @radius
@@ -107,7 +103,10 @@ fn Plain.spread(self, positions: [F64], from: F64, to: F64, room: F64) -> List<F
   }
 
   lensed = @integral(from, to, high)
-  context = (room - @scale * lensed) / (to - from - lensed)
+
+  // Within rounding error of the resting scale, the lens may cover everything and leave no context.
+  rest = to - from - lensed
+  context = if rest > 0.0 { (room - @scale * lensed) / rest } else { resting }
   positions.map(x => context * (x - from) + (@scale - context) * @integral(from, x, high))
 }
 
