@@ -161,11 +161,13 @@ pub fn pack(
 
     decreases item_count - first
 
-    next =
-      search_after(first, item_count, item => home_of(item, edges, length, pin, midpoint) > home)
+    // A slot usually holds about as many items as the one before it.
+    (next, next_home) = search_after(first, item_count, slots.last()?.count else 1, home, item => {
+      home_of(item, edges, length, pin, midpoint)
+    })
+
     var end = length
     if next < item_count {
-      next_home = home_of(next, edges, length, pin, midpoint)
       end = ((midpoint(edges[next], edges[next]) + 1) / 2).clamp(home + 1, next_home)
       home = next_home
     }
@@ -214,34 +216,48 @@ fn home_of(
   }
 }
 
-// Returns the first index after `from` that passes the test, or `limit` if none below it does. The
-// test has to pass for every later index too. The steps double before they halve, so that the work
-// depends on how far away the answer is, and an item that's alone takes one test.
-fn search_after(from: Int, limit: Int, passes: pure fn(Int) -> Bool) -> Int {
-  require 0 <= from < limit
-  claim from < result <= limit
-  claim result == limit or passes(result)
-  claim result == from + 1 or not passes(result - 1)
+// Returns the first item after `from` that's in a later home, and that home, or `limit` if none
+// below it is. Homes mustn't fall from one item to the next. The steps start at `guess`, and double
+// before they halve, so that an item that's alone after another takes one look.
+fn search_after(
+  from: Int,
+  limit: Int,
+  guess: Int,
+  home: Int,
+  home_at: pure fn(Int) -> Int,
+) -> (Int, Int) {
+  require 0 <= from < limit, guess >= 1
+  claim from < result.0 <= limit
+  claim result.0 == limit or (result.1 == home_at(result.0) and result.1 > home)
+  claim result.0 == from + 1 or home_at(result.0 - 1) <= home
 
-  var low = from, high = from + 1
-  while high < limit and not passes(high) {
-    invariant from <= low < high <= limit and (low == from or not passes(low))
+  var low = from, high = from + min(guess, limit - from), high_home = home
+  while high < limit {
+    invariant from <= low < high <= limit and (low == from or home_at(low) <= home)
 
+    high_home = home_at(high)
+    if high_home > home { break }
     low = high
     high += min(high - from, limit - high)
   }
 
   while high - low > 1 {
-    invariant from <= low < high <= limit and (low == from or not passes(low))
+    invariant from <= low < high <= limit and (low == from or home_at(low) <= home)
 
     // So the answer is always above `low`, and no higher than `high`.
-    invariant high == limit or passes(high)
+    invariant high == limit or (high_home == home_at(high) and high_home > home)
 
     middle = low + (high - low) / 2
-    if passes(middle) { high = middle } else { low = middle }
+    middle_home = home_at(middle)
+    if middle_home > home {
+      high = middle
+      high_home = middle_home
+    } else {
+      low = middle
+    }
   }
 
-  high
+  (high, high_home)
 }
 
 // The claims above are written in terms of these definitions, which are never compiled.
