@@ -163,8 +163,8 @@ fn expect_as_plain(base: [Int], length: Int, foci: [Focus], lens: Plain) {
   expect_mappings(compared_with_plain(base, length, foci, lens, rounding: 0.0), base)
 }
 
-// Returns the layout, having checked rules 1 to 5 and the sizes. `rounding` is how many pixels F64s
-// may be out by.
+// Returns the layout, having checked rules 1 to 5 and the sizes. `rounding` is how many more pixels
+// the two may differ by, on a vast strip.
 pub fn compared_with_plain(
   base: [Int],
   length: Int,
