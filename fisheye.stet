@@ -133,6 +133,7 @@ pub fn Strip.item_under(self, pixel: Int) -> Int? {
 pub fn Strip.magnify(self, foci: [Focus], lens: Lens) -> Layout fails FocusOutside {
   claim terminates
   claim succeeds == foci.all(focus => @is_inside(focus))
+  claim if fails FocusOutside { index } { foci.find_where(focus => not @is_inside(focus)) == index }
   claim if succeeds {
     result.length == @resting.length
       and result.item_count == @resting.item_count

@@ -1,6 +1,6 @@
 // The README's promises, stated as a user would check them: through the public calls alone. This
 // file is only here for its proofs.
-import ./fisheye { Focus, Layout, Lens, Strip }
+import ./fisheye { Focus, Layout, Lens, Slot, Strip }
 
 pub proof fn sizes_add_up(
   base_sizes: [Int],
@@ -86,6 +86,31 @@ pub proof fn original_extents_are_the_base_sizes(
       and strip.magnify(foci, lens) returns layout {
     measures(layout, base_sizes)
   }
+}
+
+pub proof fn details_have_room(
+  base_sizes: [Int],
+  length: Int,
+  detail_sizes: [Int],
+  foci: [Focus],
+  lens: Lens,
+) {
+  claim if Strip.new(base_sizes, length, detail_sizes) returns strip
+      and strip.magnify(foci, lens) returns layout {
+    every slot in layout.slots {
+      slot.detail
+        == if slot.is_bundle() { 0 } else { detail_sizes.count(needed => needed <= slot.size) }
+    }
+  }
+}
+
+// Other claims are stated with these three, and would share a mistake in one.
+pub proof fn slots_answer_by_their_fields(slot: Slot, offset: Int) {
+  require -fisheye.max_extent <= offset <= fisheye.max_extent
+
+  claim slot.has_item(slot.first + offset) == (0 <= offset < slot.count)
+  claim slot.has_pixel(slot.start + offset) == (0 <= offset < slot.size)
+  claim slot.is_bundle() == (slot.count >= 2)
 }
 
 spec fn measures(layout: Layout, base_sizes: [Int]) -> Bool {
