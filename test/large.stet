@@ -10,6 +10,18 @@ fn check_tiling(layout: Layout, pixels: Int) {
   if layout.slots.sum(slot => slot.count) != rows { panic("the rows don't add up") }
 }
 
+fn check_mappings(layout: Layout, base_sizes: [Int]) {
+  var original = 0
+  for slot in layout.slots {
+    if layout.to_magnified(F64(original)) != F64(slot.start)
+        or layout.to_original(F64(slot.start)) != F64(original) {
+      panic("row {slot.first} doesn't map to where it's drawn")
+    }
+
+    original += base_sizes[slot.first..slot.first + slot.count].sum()
+  }
+}
+
 fn timed<E>(what: Str, times: Int, work: fn(Int) fails E) fails E {
   started = Clock.monotonic()
   for turn in 0..times { work(turn) }
@@ -38,4 +50,10 @@ fn main() {
 
   roomy = Strip.new(base_sizes, 10 * rows)
   timed("a slot for every row", 1, _ => check_tiling(roomy.magnify([:pointer(5)], lens), 10 * rows))
+
+  // The smallest rows have just over a pixel each.
+  snug = Strip.new(base_sizes, base_sizes.sum().ceil_div(16)).resting
+  if snug.slots.size != rows { panic("rows of a pixel or more were bundled") }
+  check_mappings(snug, base_sizes)
+  check_mappings(strip.magnify([:pointer(700), :item(rows - 1)], lens), base_sizes)
 }

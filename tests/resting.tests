@@ -1,4 +1,4 @@
-import fisheye { Strip, max_extent }
+import fisheye { Strip, StripError, max_extent }
 import ./helpers { BaseSize, Length, base_sizes, counts, expect_tiling, sizes }
 
 test "items that fit exactly keep their base sizes" (first: BaseSize, rest: List<BaseSize>) {
@@ -42,6 +42,11 @@ test "a strip that can't be laid out is refused" {
   expect Strip.new([4, each(0, -1, Int.min_value())], 10) fails :bad_size(1)
   expect Strip.new([4, each(max_extent - 3, Int.max_value())], 10) fails :total_too_large
   expect Strip.new([4], each(0, -1, max_extent + 1)) fails :bad_length
+}
+
+test "a refusal says what to mend" {
+  expect "{StripError.bad_size(3)}" == "the base size of item 3 is less than 1"
+  expect "{StripError.bad_length}" == "the length has to be from 1 to 9007199254740992 pixels"
 }
 
 test "an item's detail level is how many of the detail sizes it reaches" {
