@@ -54,6 +54,12 @@ test "with no focus, no spare room or a weak lens, the strip stays at rest" {
   expect strip.magnify([:item(1)], lens).slots == strip.resting.slots
 }
 
+test "a weak lens keeps the resting bundles, even with a center just short of a pixel's edge" {
+  strip = Strip.new([999_999, 1, 1, 999_999], 2)
+  expect helpers.counts(strip.resting) == [2, 2]
+  expect strip.magnify([:item(1)], flat_lens(1e-9, 10.0)).slots == strip.resting.slots
+}
+
 test "a focus outside the strip is refused" {
   strip = Strip.new([10, 10], 50)
   outside: Focus = each(
