@@ -219,6 +219,11 @@ fn Strip.magnify_pinned(self, pointer: Pointer, centers: [F64], lens: Lens) -> L
 data Pointer { pin: Pin, original: F64, along: F64 }
 
 fn Strip.pointer_at(self, pixel: Int) -> Pointer? {
+  claim (result is not none) == (0 <= pixel < @resting.length)
+  claim if result is some(pointer) {
+    pointer.pin.pixel == pixel and @item_under(pixel) == pointer.pin.item
+  }
+
   item = try @item_under(pixel)
   slot = try @resting.slot_at(pixel)
 
@@ -266,7 +271,6 @@ fn edges_of(base_sizes: [Int]) -> List<Size> fails StripError {
   for item, size in base_sizes {
     invariant total == base_sizes[..item].sum() and 0 <= total <= max_extent
     invariant edges.size == item + 1 and edges[item] == total and layout.are_edges(edges)
-    invariant every at in 0..edges.size { edges[at] == base_sizes[..at].sum() }
 
     if size < 1 { fail :bad_size(item) }
     if size > max_extent - total { fail :total_too_large }

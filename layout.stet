@@ -145,8 +145,8 @@ pub fn pack(
       holders(slots, item) == if item < first { 1 } else { 0 }
     }
 
-    invariant follows_edges(slots, edges)
-    invariant tiles_original(slots, edges[first])
+    // The slots so far cover the original positions up to the next item.
+    invariant follows_edges(slots, edges) and tiles_original(slots, edges[first])
     invariant if pin is some(pinned) {
       keeps_pin(slots, pinned.item, pinned.pixel)
         and (first <= pinned.item) == (start <= pinned.pixel)
@@ -154,6 +154,8 @@ pub fn pack(
     }
 
     invariant first == item_count or home == home_of(first, edges, length, pin, midpoint)
+
+    // Each search stopped at the first item in a later home.
     invariant every slot in slots {
       home_of(slot.first + slot.count - 1, edges, length, pin, midpoint)
         <= home_of(slot.first, edges, length, pin, midpoint)

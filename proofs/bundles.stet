@@ -21,15 +21,12 @@ proof fn sharing_a_pixel_means_small(
 
   low = edges[first] + edges[first + 1]
   high = edges[last] + edges[last + 1]
-  prove edges[base_sizes.size] == even.total
   prove low <= high < 2 * even.total
   low_halves = even.between(edges[first], edges[first + 1])
   high_halves = even.between(edges[last], edges[last + 1])
   prove low_halves * even.total <= even.length * low
   prove high_halves * even.total <= even.length * high < (high_halves + 1) * even.total
-  prove high_halves < 2 * even.length
   prove high_halves <= low_halves + 1
-  prove (high - low) * even.length < 2 * even.total
   prove every item in first + 1..last + 1 {
     base_sizes[item - 1] + base_sizes[item] <= high - low
   } by {
