@@ -1,6 +1,7 @@
 # Notes
 
 ## Open questions about the spec
+- **Does anyone need a length of many billions of pixels?** The spec gives no limit, and we accept up to 2^53. Rule 5 can fail there: a lens that moves items that far may bundle some that are within its rounding of a pixel. We've seen it at a length near 2^50, with items of exactly a pixel. Mending that takes slower arithmetic, or a lower limit on the length.
 - **Which item is "under the pointer" when a pixel holds a thousand rows?** We take the middle one of the bundle that's drawn there before magnifying, or if that's two pixels wide, the middle one of that pixel's half. The first pixel picks the first item and the last pixel the last, so that both ends can be reached.
 - **What stays in place with several foci?** The spec only says for one. We keep the item under the first pointer in place, whatever other foci there are.
 - **Can an item of a pixel or more be bundled?** Only when it shares a pixel with a smaller neighbor. Sizes such as 1.2, 0.1, 1.2, 0.1 and so on have more items than pixels, so some of the larger ones have to share.
@@ -16,6 +17,7 @@
 
 ## Other rules that a user would notice
 - Items whose centers fall in the same pixel form a bundle, which is drawn one or two pixels wide. A tiny item between two large ones gets a pixel of its own, at their cost.
+- Under a lens, a center that's less than 1/131,074 of a pixel short of the next pixel counts as in it, so that rounding doesn't bundle items of exactly a pixel.
 - An item of size 0 is refused, since no position could map to it. Leave hidden rows out.
 - `scale` holds at the focus itself, so an item that's wide for the radius comes out smaller than its base size times the scale.
 - Each side of the first pointer is magnified in its own pixels. So near an end of the strip, the lens is narrower on that side, and a focus there may get little room.

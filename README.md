@@ -64,20 +64,39 @@ A layout's `slots` are in order, and each shows one item or one bundle.
 
 `layout.slot_of(item)` and `layout.slot_at(pixel)` find a slot. `layout.to_magnified(original)` and `layout.to_original(magnified)` map positions, as F64s. All four return none outside the strip.
 
-`Strip.new` visits every item, and `magnify` only searches for each slot's edge. With ten million rows in 2,000 pixels, they took about 0.1 s and 6 ms (test/large.stet).
+`Strip.new` visits every item, and `magnify` only searches for each slot's edge. With ten million rows in 2,000 pixels, they took about 0.1 s and 4 ms (test/large.stet).
+
+## How precise it is
+A strip at rest is worked out exactly. How far a lens moves each edge is worked out in F64s, to about 15 digits. So a lens that moves items by many billions of pixels may bundle some that have only just a pixel, and near 2^53, some that have a few.
+
+A position is an F64 too, so beyond 2^52 a focus or a mapping's answer is rounded to a whole number.
 
 ## What's proved
 For every strip, lens and list of foci:
 - The slots' sizes add up to exactly the length, with no gap or overlap, and each is at least a pixel.
 - Items keep their order, and every item is in exactly one slot.
 - The item under the first pointer is one that the resting layout draws there, and it's still there after magnifying. It's alone, unless the whole strip is one pixel.
+- A pointer further along never picks an earlier item, and the two pixels of a two-pixel bundle pick different ones. That each is the middle one of its share is only tested.
+- At rest, any two neighbors in a bundle add up to less than two pixels, so one of them is below a pixel. Under a lens, that's only tested.
+- Each slot's `base_start` and `base_size`, and the layout's `base_total`, are the sums of the base sizes that you gave.
+- The mappings return none just for a position outside the strip. They take each slot's start in one kind of position exactly to its start in the other, keep a position within its slot (ends included), and never reverse two positions. That they stretch a slot evenly, and undo each other, is only tested.
 - Detail levels are as the table above says.
 - `slot_of` and `slot_at` find the right slot for every item and pixel.
-- `Strip.new` and `magnify` always end, and fail only for the reasons given above. None of the package's functions panics, short of running out of memory.
+- `Strip.new` and `magnify` always end, and fail just for the reasons given above. `magnify` names the first focus that's outside.
+- `Falloff.of_heights` accepts just the lists of two or more heights that start finite and above 0, and never rise or go negative.
+- None of the package's functions panics, short of running out of memory, or a panic in a function that you give `of_curve`.
+
+proved.stet states the main ones through the public calls. No proof says how large a lens makes anything.
+
+## What's checked at run time
+The ranges of a Lens's numbers are checked where you make it.
 
 ## What's only tested
-How large each item comes out, and which are bundled, is compared with a slow, plain version (tests/model.tests):
+How large each item comes out, and which are bundled under a lens, is compared with a slow, plain version (tests/model.tests). That covers the built-in falloffs, a user's own, and dozens of foci in any order:
 - Each slot's edges are within a pixel of their exact places.
-- Of any two neighbors in a bundle, one would be below a pixel, and both would be below two.
+- Of any two neighbors in a bundle, one would be below a pixel, and both would be below two. A bundle is one or two pixels wide.
+- The mappings stretch each slot evenly, reach the end of the strip, and undo each other to within rounding.
 
-The falloff curves, the slots' original extents and the two mappings are only tested too.
+The first two allow the plain version to be out by 0.02 pixels. tests/limits.tests repeats all three with totals and lengths up to 2^53. There the allowance grows with the length and the lens, to about 90 pixels at the limit, so small items on the longest strips also have exact examples.
+
+The areas under the falloff curves are only tested too.
