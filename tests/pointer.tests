@@ -62,3 +62,18 @@ test "an item that's left with under two pixels beside the pointer may share the
   strip = Strip.new([1, 1, 111, 100], 4)
   expect counts(strip.magnify([:pointer(0)], Lens { scale: 0.001, radius: 1.0 })) == [1, 2, 1]
 }
+
+// Every item has just over a pixel at rest.
+test "a pointer doesn't bundle items when its lens magnifies nothing" {
+  strip = Strip.new([32, 35, 20, 20, 32], 7)
+  lens =
+    each(Lens { scale: 0.01, radius: 20.0 }, Lens { scale: 1.0, radius: 20.0, min_context: 1.0 })
+  expect counts(strip.magnify([:pointer(1)], lens)) == [1, 1, 1, 1, 1]
+}
+
+// The smallest items have just over two pixels at rest.
+test "a pointer doesn't bundle items that min_context leaves a pixel" {
+  strip = Strip.new([36, 21, 20, 20, 20, 20, 32], 17)
+  lens = Lens { scale: 1.0, radius: 20.0, min_context: 0.5 }
+  expect counts(strip.magnify([:pointer(4)], lens)) == [1, 1, 1, 1, 1, 1, 1]
+}
