@@ -146,6 +146,11 @@ pub fn Strip.magnify(self, foci: [Focus], lens: Lens) -> Layout fails FocusOutsi
     @item_under(pixel) is some(item) and layout.keeps_pin(result.slots, item, pixel)
   }
 
+  // A lens that magnifies nothing changes nothing, unless the pointer's item has to leave a bundle.
+  claim if succeeds and @is_unmagnified_by(lens) and not @points_at_bundle(foci) {
+    result.slots == @resting.slots
+  }
+
   var centers = List<F64>()
   for index, focus in foci {
     centers.push(@center_of(focus) else fail FocusOutside { index })
@@ -292,4 +297,12 @@ spec fn Strip.is_inside(self, focus: Focus) -> Bool {
     :item(item) => 0 <= item < @resting.item_count
     :position(position) => 0.0 <= position <= F64(@resting.base_total)
   }
+}
+
+spec fn Strip.is_unmagnified_by(self, lens: Lens) -> Bool {
+  lens.scale <= F64(@resting.length) / F64(@resting.base_total) or lens.min_context == 1.0
+}
+
+spec fn Strip.points_at_bundle(self, foci: [Focus]) -> Bool {
+  first_pointer(foci) is some(pixel) and @resting.slot_at(pixel) is some(slot) and slot.is_bundle()
 }
