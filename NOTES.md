@@ -21,6 +21,7 @@
 - An item of size 0 is refused, since no position could map to it. Leave hidden rows out.
 - `scale` holds at the focus itself, so an item that's wide for the radius comes out smaller than its base size times the scale.
 - Each side of the first pointer is magnified in its own pixels. So near an end of the strip, the lens is narrower on that side, and a focus there may get little room.
-- The first pointer's item always gets a whole pixel, and is anchored to where the resting layout drew it. So a pointer can move an edge by a pixel even when the lens magnifies nothing.
+- The first pointer's item always gets a whole pixel, at its neighbors' cost, which can bundle them. So pointing at a bundle splits it, even when the lens magnifies nothing.
+- `min_context` holds before rounding to whole pixels. At 1, it leaves the lens no room, so that magnifies nothing.
 - `Falloff.of_curve` looks at its function at 257 evenly spaced distances, and joins them with straight lines.
 - Detail sizes may come in any order, and one that's repeated counts twice.

@@ -78,6 +78,7 @@ For every strip, lens and list of foci:
 - The item under the first pointer is one that the resting layout draws there, and it's still there after magnifying. It's alone, unless the whole strip is one pixel.
 - A pointer further along never picks an earlier item, and the two pixels of a two-pixel bundle pick different ones. That each is the middle one of its share is only tested.
 - At rest, any two neighbors in a bundle add up to less than two pixels, so one of them is below a pixel. Under a lens, that's only tested.
+- A lens that magnifies nothing gives the resting slots, unless the first pointer is on a bundle.
 - Each slot's `base_start` and `base_size`, and the layout's `base_total`, are the sums of the base sizes that you gave.
 - The mappings return none just for a position outside the strip. They take each slot's start in one kind of position exactly to its start in the other, keep a position within its slot (ends included), and never reverse two positions. That they stretch a slot evenly, and undo each other, is only tested.
 - Detail levels are as the table above says.
@@ -99,4 +100,4 @@ How large each item comes out, and which are bundled under a lens, is compared w
 
 The first two allow the plain version to be out by 0.02 pixels. tests/limits.tests repeats all three with totals and lengths up to 2^53. There the allowance grows with the length and the lens, to about 90 pixels at the limit, so small items on the longest strips also have exact examples.
 
-The areas under the falloff curves are only tested too.
+That a pointer doesn't bundle distant items that `min_context` leaves a pixel is tested without the plain version (tests/context.tests). The areas under the falloff curves are only tested too.

@@ -153,19 +153,24 @@ pub fn Strip.magnify(self, foci: [Focus], lens: Lens) -> Layout fails FocusOutsi
 
   var centers = List<F64>()
   for index, focus in foci {
+    invariant foci[..index].all(earlier => @is_inside(earlier))
+
     centers.push(@center_of(focus) else fail FocusOutside { index })
   }
 
   centers.sort()
 
+  even = @even()
   if first_pointer(foci) is some(pixel) and @resting.length > 1 {
-    return @magnify_pinned(@pointer_at(pixel) else never, centers, lens)
+    pointer = @pointer_at(pixel) else never
+    is_alone = @resting.slot_at(pixel) is some(slot) and not slot.is_bundle()
+    if is_alone and not warp.magnifies(lens, even.scale) { return @resting }
+    return @magnify_pinned(pointer, centers, lens)
   }
 
-  whole = Warp.new(span_to(@resting.base_total), F64(@resting.length), centers, lens)
+  whole = Warp.new(span_to(@resting.base_total), even.scale, 0.0, centers, lens)
   if whole.is_even() { return @resting }
 
-  even = @even()
   layout.pack(@edges, @resting.length, @detail_sizes, none, (from, to) => {
     midpoint.warped(from, to, position => even.at(position).moved(whole.shift(F64(position))))
   })
@@ -194,15 +199,22 @@ fn Strip.magnify_pinned(self, pointer: Pointer, centers: [F64], lens: Lens) -> L
   pixel: Size = pointer.pin.pixel
   next_pixel: Size = pixel + 1
   (original_before, original_after) = span_to(@resting.base_total).split(pointer.original)
-  before = Warp.new(original_before, F64(pixel) + pointer.along, centers, lens)
-  after = Warp.new(original_after, F64(@resting.length - pixel) - pointer.along, centers, lens)
 
   // The pointer is anchored to its slot as drawn, which is this far from its exact resting place.
-  // The difference fades out toward each end.
+  // The difference fades out toward each end. That squeezes one side, so it only goes as far as
+  // that side can spare, and the pin does the rest.
   even = @even()
   whole = pointer.original.to_int_clamped(0, max_extent)
   at_rest = even.at(whole).moved((pointer.original - F64(whole)) * even.scale)
-  drift = at_rest.distance_to(pixel) + pointer.along
+  wanted = at_rest.distance_to(pixel) + pointer.along
+  drift = if wanted < 0.0 {
+    max(wanted, -warp.spare_pixels(original_before, even.scale, lens))
+  } else {
+    min(wanted, warp.spare_pixels(original_after, even.scale, lens))
+  }
+
+  before = Warp.new(original_before, even.scale, drift, centers, lens)
+  after = Warp.new(original_after, even.scale, -drift, centers, lens)
 
   layout.pack(@edges, @resting.length, @detail_sizes, pointer.pin, (from, to) => {
     midpoint.warped(from, to, edge => {
@@ -246,6 +258,8 @@ fn Strip.pointer_at(self, pixel: Int) -> Pointer? {
 
 // Returns the original position of a focus, or none if it's outside the strip.
 fn Strip.center_of(self, focus: Focus) -> F64? {
+  claim (result is not none) == @is_inside(focus)
+
   match focus {
     :pointer(pixel) => @pointer_at(pixel)?.original
     :item(item) if 0 <= item < @resting.item_count => @position_in(item, 0.5)

@@ -89,15 +89,25 @@ fn Warp.even(original: Span) -> Warp { Warp { original, bulge: none } }
 // Whether it magnifies nothing.
 pub fn Warp.is_even(self) -> Bool { @bulge is none }
 
-// `room` is in pixels, and `foci` are original positions.
-pub fn Warp.new(original: Span, room: F64, foci: [F64], lens: Lens) -> Warp {
-  proved require never_falls(foci)
+pub fn magnifies(lens: Lens, resting_scale: F64) -> Bool {
+  lens.scale > resting_scale and lens.min_context < 1.0
+}
 
-  resting_scale = room / original.size()
-  spare = room * (1.0 - lens.min_context)
-  if foci.is_empty() or not (lens.scale > resting_scale and spare > 0.0) {
-    return Warp.even(original)
-  }
+// Returns how many of the pixels that a span has at rest a lens may take from its items.
+pub fn spare_pixels(original: Span, resting_scale: F64, lens: Lens) -> F64 {
+  if not magnifies(lens, resting_scale) { return 0.0 }
+  original.size() * resting_scale * (1.0 - lens.min_context)
+}
+
+// The span has `gained` more pixels than at rest, or fewer if that's negative. `foci` are original
+// positions.
+pub fn Warp.new(original: Span, resting_scale: F64, gained: F64, foci: [F64], lens: Lens) -> Warp {
+  proved require never_falls(foci)
+  claim if gained == 0.0 and not magnifies(lens, resting_scale) { result.is_even() }
+
+  even_scale = resting_scale + gained / original.size()
+  spare = spare_pixels(original, resting_scale, lens) + gained
+  if foci.is_empty() or not (lens.scale > even_scale and spare > 0.0) { return Warp.even(original) }
 
   // With this much interest, the foci have their scale and the spare pixels are all used.
   affordable = min(spare / (lens.scale - resting_scale * lens.min_context), original.size())
@@ -106,11 +116,11 @@ pub fn Warp.new(original: Span, room: F64, foci: [F64], lens: Lens) -> Warp {
   total = interest.within(original)
   if not (total > 0.0) { return Warp.even(original) }  // A tiny radius has underflowed.
 
-  // Otherwise solve (room - pixels) / original.size() + pixels / total == lens.scale.
+  // Otherwise solve even_scale - pixels / original.size() + pixels / total == lens.scale.
   pixels = if total >= affordable {
     spare
   } else {
-    min((lens.scale - resting_scale) * total * original.size() / (original.size() - total), spare)
+    min((lens.scale - even_scale) * total * original.size() / (original.size() - total), spare)
   }
 
   bulge = Bulge { pixels, at_start: interest.up_to(original.start), interest, total }

@@ -89,11 +89,11 @@ fn Curve.integral(self, from: F64, to: F64, radius: F64) -> F64 {
 
 // Returns how many of the `room` pixels come before each position. The scale is `context` where
 // there's no interest and the lens's scale at a focus, and `context` is whatever fills the room.
-fn Plain.spread(self, positions: [F64], from: F64, to: F64, room: F64) -> List<F64> {
+// It's never below `least`.
+fn Plain.spread(self, positions: [F64], from: F64, to: F64, room: F64, least: F64) -> List<F64> {
   resting = room / (to - from)
   if @scale <= resting or @centers.is_empty() { return positions.map(x => (x - from) * resting) }
 
-  least = resting * @min_context
   var low = 0.0, high = @radius
   for _ in 0..200 {
     middle = (low + high) / 2.0
@@ -110,7 +110,7 @@ fn Plain.spread(self, positions: [F64], from: F64, to: F64, room: F64) -> List<F
   positions.map(x => context * (x - from) + (@scale - context) * @integral(from, x, high))
 }
 
-data Pointer { item: Int, pixel: F64, original: F64, magnified: F64 }
+data Pointer { item: Int, pixel: F64, original: F64, anchor: F64 }
 
 fn plain_pointer(strip: Strip, base: [Int], pixel: Int) -> Pointer {
   item = helpers.plain_item_under(strip.resting, pixel)
@@ -118,17 +118,22 @@ fn plain_pointer(strip: Strip, base: [Int], pixel: Int) -> Pointer {
   along = (F64(pixel) + 0.5) / F64(strip.resting.length)
   through = if slot.count > 1 { along } else { (F64(pixel - slot.start) + along) / F64(slot.size) }
   original = F64(base[..item].sum()) + through * F64(base[item])
-  Pointer { item, pixel: F64(pixel), original, magnified: F64(pixel) + along }
+  Pointer { item, pixel: F64(pixel), original, anchor: F64(pixel) + along }
 }
 
 // Returns where each item would start if pixels could be split, and then the length.
 fn Plain.edges(self, base: [Int], length: Int, pointer: Pointer?) -> List<F64> {
   edges = List.filled_by(base.size + 1, item => F64(base[..item].sum()))
   total = F64(base.sum())
-  Pointer { item, pixel, original, magnified } =
-    pointer else return @spread(edges, 0.0, total, F64(length))
-  before = @spread(edges[..item + 1], 0.0, original, magnified)
-  after = @spread(edges[item + 1..base.size], original, total, F64(length) - magnified)
+  resting = F64(length) / total
+  least = if @scale > resting { resting * @min_context } else { resting }
+  Pointer { item, pixel, original, anchor } =
+    pointer else return @spread(edges, 0.0, total, F64(length), least)
+
+  // Each side of the pointer keeps enough room for its context.
+  magnified = min(max(anchor, least * original), F64(length) - least * (total - original))
+  before = @spread(edges[..item + 1], 0.0, original, magnified, least)
+  after = @spread(edges[item + 1..base.size], original, total, F64(length) - magnified, least)
 
   // No other item has any of the pointer's pixel.
   before.map(x => min(x, pixel)) + after.map(x => max(magnified + x, pixel + 1.0)) + [F64(length)]
