@@ -1,3 +1,5 @@
+import math { pi }
+
 test "the built-in curves have the areas that calculus gives" {
   d = each(0.0, 0.1, 0.5, 0.77, 1.0)
   expect (area_within(Falloff.flat(), d) - d).abs() < 1e-12
@@ -33,4 +35,13 @@ test "a curve that isn't a falloff is refused" {
   expect Falloff.of_heights([1.0]) fails :too_few_heights
   expect Falloff.of_heights([each(0.0, -1.0, F64.nan(), F64.infinity()), 0.0]) fails :bad_height(0)
   expect Falloff.of_heights([1.0, 0.5, each(0.6, -0.1, F64.nan())]) fails :bad_height(2)
+}
+
+// Each is exactly 0 at the radius, but comes out near -1e-16 in F64s.
+test "a curve that falls to 0 isn't refused for its rounding" {
+  plateau = Falloff.of_curve(d => min(1.0, 1.0 - (d - 0.7) / 0.3))
+  expect (area_within(plateau, 1.0) - 0.85).abs() < 1e-5
+
+  blackman = Falloff.of_curve(d => 0.42 + 0.5 * (pi * d).cos() + 0.08 * (2.0 * pi * d).cos())
+  expect (area_within(blackman, 1.0) - 0.42).abs() < 1e-5
 }
