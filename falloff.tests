@@ -45,3 +45,41 @@ test "a curve that falls to 0 isn't refused for its rounding" {
   blackman = Falloff.of_curve(d => 0.42 + 0.5 * (pi * d).cos() + 0.08 * (2.0 * pi * d).cos())
   expect (area_within(blackman, 1.0) - 0.42).abs() < 1e-5
 }
+
+type Hundredths = Int where 1 <= it <= 99
+type Exponent = Int where -30 <= it <= 30
+
+test "any curve that never rises or goes negative is accepted, however it's written" (
+  hundredths: Hundredths,
+  exponent: Exponent,
+) {
+  (part, peak) = (F64(hundredths) / 100.0, 10.0.powi(exponent))
+  rest = F64(100 - hundredths) / 100.0
+
+  plateau = Falloff.of_curve(d => peak * min(1.0, 1.0 - (d - part) / rest))
+  expect (area_within(plateau, 1.0) - (part + rest / 2.0)).abs() < 1e-3
+
+  blend = Falloff.of_curve(d => peak * (1.0 - part * d - rest * d * d))
+  expect (area_within(blend, 1.0) - (1.0 - part / 2.0 - rest / 3.0)).abs() < 1e-5
+
+  // Rounding makes this one wobble up and down.
+  level = Falloff.of_curve(d => peak * (part * (1.0 - d) + part * d))
+  expect (area_within(level, 1.0) - 1.0).abs() < 1e-12
+}
+
+test "a curve that really rises or goes negative is refused, even by a little" (
+  exponent: Exponent,
+) {
+  peak = 10.0.powi(exponent)
+  expect Falloff.of_curve(d => peak * (1.0 - d - 1e-11)) fails :bad_height(256)
+  expect Falloff.of_curve(d => peak * if d < 0.5 { 1.0 } else { 1.0 + 1e-11 }) fails :bad_height(
+    128
+  )
+
+  // No one step is more than rounding, but they add up.
+  expect Falloff.of_curve(d => peak * (1.0 + 1e-10 * d)) fails :bad_height(_)
+  for odd in [F64.nan(), F64.infinity(), -F64.infinity()] {
+    expect Falloff.of_curve(d => if d == 0.0 { odd } else { peak }) fails :bad_height(0)
+    expect Falloff.of_curve(d => if d == 0.5 { odd } else { peak }) fails :bad_height(128)
+  }
+}
