@@ -23,5 +23,5 @@
 - Each side of the first pointer is magnified in its own pixels. So near an end of the strip, the lens is narrower on that side, and a focus there may get little room.
 - The first pointer's item always gets a whole pixel, at its neighbors' cost, which can bundle them. So pointing at a bundle splits it, even when the lens magnifies nothing.
 - `min_context` holds before rounding to whole pixels. At 1, it leaves the lens no room, so that magnifies nothing.
-- `Falloff.of_curve` looks at its function at 257 evenly spaced distances, and joins them with straight lines.
+- `Falloff.of_curve` looks at its function at 257 evenly spaced distances, and joins them with straight lines. It takes a rise, or a dip below 0, of up to a trillionth of the first height for rounding, and levels it. `of_heights` takes its numbers as they are.
 - Detail sizes may come in any order, and one that's repeated counts twice.

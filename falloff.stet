@@ -3,6 +3,9 @@
 // How many straight pieces stand in for a curve that's given as a function.
 const pieces = 256
 
+// How far rounding may take such a function out of line, as a fraction of its height at the focus.
+const rounding = 1e-12
+
 // A curve over the distances from 0, at the focus, to 1, at the lens's radius. Its height is 1 at
 // the focus and never rises, and there's no interest beyond the radius.
 pub type Falloff {
@@ -54,7 +57,16 @@ pub fn Falloff.of_heights(heights: [F64]) -> Falloff fails FalloffError {
 
 // Takes the heights from a function of the distance, at 257 points from 0 to 1.
 pub fn Falloff.of_curve(curve: fn(F64) -> F64) -> Falloff fails FalloffError {
-  Falloff.of_heights(sampled(curve))
+  var heights = sampled(curve)
+
+  // A formula that should reach 0 or stay level often just misses, as 1.0 - 0.9 - 0.1 does.
+  allowance = heights[0] * rounding
+  for at in 1..heights.size {
+    in_line = max(0.0, min(heights[at], heights[at - 1]))
+    if (heights[at] - in_line).abs() <= allowance { heights[at] = in_line }
+  }
+
+  Falloff.of_heights(heights)
 }
 
 fn sampled(curve: fn(F64) -> F64) -> List<F64> {
