@@ -2,9 +2,9 @@
 
 ## Open questions about the spec
 - **Does anyone need a length of many billions of pixels?** The spec gives no limit, and we accept up to 2^53. Rule 5 can fail there: a lens that moves items that far may bundle some that are within its rounding of a pixel. We've seen it at a length near 2^50, with items of exactly a pixel. Mending that takes slower arithmetic, or a lower limit on the length.
-- **Which item is "under the pointer" when a pixel holds a thousand rows?** We take the middle one of the bundle that's drawn there before magnifying, or if that's two pixels wide, the middle one of that pixel's half. The first pixel picks the first item and the last pixel the last, so that both ends can be reached.
-- **What stays in place with several foci?** The spec only says for one. We keep the item under the first pointer in place, whatever other foci there are.
-- **Can an item of a pixel or more be bundled?** Only when it shares a pixel with a smaller neighbor. Sizes such as 1.2, 0.1, 1.2, 0.1 and so on have more items than pixels, so some of the larger ones have to share.
+- **Which item is "under the pointer" when a pixel holds a thousand rows?** We take the middle one of the bundle that's drawn there before magnifying, or if that's two pixels wide, the middle one of that pixel's half. The first pixel picks the first item and the last pixel the last, so that both ends can be reached. That goes by count, so in a bundle of mixed sizes it may not be the item that `to_original` gives for the pixel, and the largest may never be picked. Going by size would agree with the mapping, and pick tiny items less often.
+- **What stays in place with several foci?** The spec only says for one. We keep the item under the first pointer in place, whatever other foci there are. So a second pointer's item can move from under it, and a selected row between the pointer and a near end may stay bundled. Giving that row room would move the pointer's item.
+- **Can an item of a pixel or more be bundled?** Only when it shares a pixel with a smaller neighbor, or loses part of one to the pointer's item. Sizes such as 1.2, 0.1, 1.2, 0.1 and so on have more items than pixels, so some of the larger ones have to share. Pointing at the first of 0.1, 1.2, 1.2 and 0.5 bundles the two large ones. Keeping them apart would mean pushing the items beyond them along.
 
 ## Rules that must always hold
 1. The sizes add up to exactly the length that I gave, with no gap or overlap.

@@ -87,7 +87,7 @@ For every strip, lens and list of foci:
 - `Falloff.of_heights` accepts just the lists of two or more heights that start finite and above 0, and never rise or go negative.
 - None of the package's functions panics, short of running out of memory, or a panic in a function that you give `of_curve`.
 
-proved.stet states the main ones through the public calls. No proof says how large a lens makes anything.
+proved.stet states the main ones through the public calls. No proof says how large anything is drawn, at rest or under a lens.
 
 ## What's checked at run time
 The ranges of a Lens's numbers are checked where you make it.
@@ -95,9 +95,11 @@ The ranges of a Lens's numbers are checked where you make it.
 ## What's only tested
 How large each item comes out, and which are bundled under a lens, is compared with a slow, plain version (tests/model.tests). That covers the built-in falloffs, a user's own, and dozens of foci in any order:
 - Each slot's edges are within a pixel of their exact places.
-- Of any two neighbors in a bundle, one would be below a pixel, and both would be below two. A bundle is one or two pixels wide.
+- Of any two neighbors in a bundle, one would be below a pixel, and both would be below two. Beside the pointer, that's after its item has taken a whole pixel. A bundle is one or two pixels wide.
 - The mappings stretch each slot evenly, reach the end of the strip, and undo each other to within rounding.
 
 The first two allow the plain version to be out by 0.02 pixels. tests/limits.tests repeats all three with totals and lengths up to 2^53. There the allowance grows with the length and the lens, to about 90 pixels at the limit, so small items on the longest strips also have exact examples.
 
-That a pointer doesn't bundle distant items that `min_context` leaves a pixel is tested without the plain version (tests/context.tests). The areas under the falloff curves are only tested too.
+tests/context.tests checks, without the plain version, that distant items aren't bundled while `min_context` leaves them a pixel.
+
+The areas under the falloff curves are only tested too, and so is which curves `of_curve` accepts.
