@@ -165,7 +165,7 @@ pub fn Strip.magnify(self, foci: [Focus], lens: Lens) -> Layout fails FocusOutsi
     pointer = @pointer_at(pixel) else never
     is_alone = @resting.slot_at(pixel) is some(slot) and not slot.is_bundle()
     if is_alone and not warp.magnifies(lens, even.scale) { return @resting }
-    return @magnify_pinned(pointer, centers, lens)
+    return @magnify_around(@pointer_anchor(pointer, lens), centers, lens)
   }
 
   whole = Warp.new(span_to(@resting.base_total), even.scale, 0.0, centers, lens)
@@ -191,14 +191,46 @@ fn first_pointer(foci: [Focus]) -> Int? {
   none
 }
 
-// The point under the pointer doesn't move, so each side of it is magnified in its own pixels.
-fn Strip.magnify_pinned(self, pointer: Pointer, centers: [F64], lens: Lens) -> Layout {
-  require @edges.size >= 2, pointer.pin.fits(@edges.size - 1, @resting.length)
+// An item that stays put, and what's on each side of it.
+data Anchor { pin: Pin, before: Side, after: Side }
+
+// Some original positions, which have `gained` more pixels than at rest, or fewer if that's
+// negative.
+data Side { original: Span, gained: F64 }
+
+// Each side of an anchor is magnified in its own pixels.
+fn Strip.magnify_around(self, anchor: Anchor, centers: [F64], lens: Lens) -> Layout {
+  require @edges.size >= 2, anchor.pin.fits(@edges.size - 1, @resting.length)
   proved require warp.never_falls(centers)
 
-  pixel: Size = pointer.pin.pixel
+  Anchor { pin, before, after } = anchor
+  pixel: Size = pin.pixel
   next_pixel: Size = pixel + 1
-  (original_before, original_after) = span_to(@resting.base_total).split(pointer.original)
+  even = @even()
+  warp_before = Warp.new(before.original, even.scale, before.gained, centers, lens)
+  warp_after = Warp.new(after.original, even.scale, after.gained, centers, lens)
+
+  layout.pack(@edges, @resting.length, @detail_sizes, pin, (from, to) => {
+    midpoint.warped(from, to, edge => {
+      (place, position) = (even.at(edge), F64(edge))
+
+      // The pinned item takes all of its pixel, so its neighbors are judged by what's left.
+      if position <= before.original.end {
+        drift = before.gained * before.original.fraction_at(position)
+        place.moved(min(warp_before.shift(position) + drift, place.distance_to(pixel)))
+      } else {
+        drift = -after.gained * (1.0 - after.original.fraction_at(position))
+        place.moved(max(warp_after.shift(position) + drift, place.distance_to(next_pixel)))
+      }
+    })
+  })
+}
+
+// The point under a pointer doesn't move, so the two sides meet there.
+fn Strip.pointer_anchor(self, pointer: Pointer, lens: Lens) -> Anchor {
+  require 0 <= pointer.pin.pixel < @resting.length
+
+  (before, after) = span_to(@resting.base_total).split(pointer.original)
 
   // The pointer is anchored to its slot as drawn, which is this far from its exact resting place.
   // The difference fades out toward each end. That squeezes one side, so it only goes as far as
@@ -206,30 +238,18 @@ fn Strip.magnify_pinned(self, pointer: Pointer, centers: [F64], lens: Lens) -> L
   even = @even()
   whole = pointer.original.to_int_clamped(0, max_extent)
   at_rest = even.at(whole).moved((pointer.original - F64(whole)) * even.scale)
-  wanted = at_rest.distance_to(pixel) + pointer.along
+  wanted = at_rest.distance_to(pointer.pin.pixel) + pointer.along
   drift = if wanted < 0.0 {
-    max(wanted, -warp.spare_pixels(original_before, even.scale, lens))
+    max(wanted, -warp.spare_pixels(before, even.scale, lens))
   } else {
-    min(wanted, warp.spare_pixels(original_after, even.scale, lens))
+    min(wanted, warp.spare_pixels(after, even.scale, lens))
   }
 
-  before = Warp.new(original_before, even.scale, drift, centers, lens)
-  after = Warp.new(original_after, even.scale, -drift, centers, lens)
-
-  layout.pack(@edges, @resting.length, @detail_sizes, pointer.pin, (from, to) => {
-    midpoint.warped(from, to, edge => {
-      (place, position) = (even.at(edge), F64(edge))
-
-      // The pointer's item takes all of its pixel, so its neighbors are judged by what's left.
-      if position <= pointer.original {
-        shift = before.shift(position) + drift * original_before.fraction_at(position)
-        place.moved(min(shift, place.distance_to(pixel)))
-      } else {
-        shift = after.shift(position) + drift * (1.0 - original_after.fraction_at(position))
-        place.moved(max(shift, place.distance_to(next_pixel)))
-      }
-    })
-  })
+  Anchor {
+    pin: pointer.pin,
+    before: Side { original: before, gained: drift },
+    after: Side { original: after, gained: -drift },
+  }
 }
 
 // What a pointer is over, its original position, and how far through its pixel it is.
