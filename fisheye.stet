@@ -5,7 +5,7 @@
 
 pub module
 
-part proofs/bundles
+part held, proofs/bundles
 
 must not panic
 
@@ -42,9 +42,10 @@ StripError is Shown {
 
 // What the user is attending to.
 pub type Focus =
-  | pointer(Int)   // The item under this pixel of the resting layout.
-  | item(Int)      // The center of the item with this index, such as a selected row.
-  | position(F64)  // An original position, such as a playhead.
+  | pointer(Int)    // The item under this pixel of the resting layout.
+  | held(Int, Int)  // An item, and the pixel to draw it over.
+  | item(Int)       // The center of the item with this index, such as a selected row.
+  | position(F64)   // An original position, such as a playhead.
 
 // A focus isn't on the strip. This holds its index among the foci.
 pub data FocusOutside { index: Int }
@@ -128,8 +129,9 @@ pub fn Strip.item_under(self, pixel: Int) -> Int? {
 
 // Lays the strip out with a lens on each focus. Where lenses overlap, the nearest focus decides.
 //
-// The item under the first pointer among the foci stays under it, and is drawn alone unless the
-// whole strip is one pixel.
+// Only the first pointer or held focus stays put. Its item is drawn alone, if the length has a
+// pixel for it and one for each side that has items. A pointer's item stays under it, and a held
+// item's pixel gives way where one side would have too few pixels or too many.
 pub fn Strip.magnify(self, foci: [Focus], lens: Lens) -> Layout fails FocusOutside {
   claim terminates
   claim succeeds == foci.all(focus => @is_inside(focus))
@@ -142,53 +144,85 @@ pub fn Strip.magnify(self, foci: [Focus], lens: Lens) -> Layout fails FocusOutsi
       and layout.follows_edges(result.slots, @edges)
   }
 
-  claim if succeeds and @resting.length > 1 and first_pointer(foci) is some(pixel) {
-    @item_under(pixel) is some(item) and layout.keeps_pin(result.slots, item, pixel)
+  claim if succeeds and @resting.length > 1 and @first_pin(foci) is some(pin) {
+    if @item_under(pin.pixel) == pin.item { layout.keeps_pin(result.slots, pin.item, pin.pixel) }
   }
 
-  // A lens that magnifies nothing changes nothing, unless the pointer's item has to leave a bundle.
-  claim if succeeds and @is_unmagnified_by(lens) and not @points_at_bundle(foci) {
+  claim if succeeds and @first_pin(foci) is some(pin) and @has_room_for(pin.item) {
+    layout.is_alone(result.slots, pin.item)
+  }
+
+  // A lens that magnifies nothing changes nothing, unless the pinned item has to leave a bundle.
+  claim if succeeds and @is_unmagnified_by(lens) and not @pins_bundled_item(foci) {
     result.slots == @resting.slots
   }
 
-  var centers = List<F64>()
-  for index, focus in foci {
-    invariant foci[..index].all(earlier => @is_inside(earlier))
-
-    centers.push(@center_of(focus) else fail FocusOutside { index })
+  centers = @centers_of(foci)
+  if @first_pin(foci) is some(pin) and @has_room_for(pin.item) {
+    return @magnify_pinned(pin, centers, lens)
   }
 
-  centers.sort()
-
-  even = @even()
-  if first_pointer(foci) is some(pixel) and @resting.length > 1 {
-    pointer = @pointer_at(pixel) else never
-    is_alone = @resting.slot_at(pixel) is some(slot) and not slot.is_bundle()
-    if is_alone and not warp.magnifies(lens, even.scale) { return @resting }
-    return @magnify_around(@pointer_anchor(pointer, lens), centers, lens)
-  }
-
-  whole = Warp.new(span_to(@resting.base_total), even.scale, 0.0, centers, lens)
+  whole = @unpinned_warp(centers, lens)
   if whole.is_even() { return @resting }
 
+  even = @even()
   layout.pack(@edges, @resting.length, @detail_sizes, none, (from, to) => {
     midpoint.warped(from, to, position => even.at(position).moved(whole.shift(F64(position))))
   })
 }
 
-fn first_pointer(foci: [Focus]) -> Int? {
-  claim match result {
-    some(pixel) => any at in 0..foci.size {
-      foci[at] == :pointer(pixel) and not foci[..at].any(focus => focus is :pointer(_))
-    }
-    none => not foci.any(focus => focus is :pointer(_))
+// Returns the original positions of the foci, in order.
+fn Strip.centers_of(self, foci: [Focus]) -> List<F64> fails FocusOutside {
+  claim succeeds == foci.all(focus => @is_inside(focus))
+  claim if fails FocusOutside { index } { foci.find_where(focus => not @is_inside(focus)) == index }
+  claim if succeeds { warp.never_falls(result) }
+
+  pinned = find_pinned(foci)
+  var centers = List<F64>()
+  for index, focus in foci {
+    invariant foci[..index].all(earlier => @is_inside(earlier))
+
+    centers.push(@center_of(focus, index == pinned) else fail FocusOutside { index })
   }
 
-  for focus in foci {
-    if focus is :pointer(pixel) { return pixel }
+  centers.sort()
+  centers
+}
+
+fn Strip.unpinned_warp(self, centers: [F64], lens: Lens) -> Warp {
+  proved require warp.never_falls(centers)
+
+  Warp.new(span_to(@resting.base_total), @even().scale, 0.0, centers, lens)
+}
+
+fn find_pinned(foci: [Focus]) -> Int? {
+  foci.find_where(focus => focus is :pointer(_) | :held(_, _))
+}
+
+// Returns the item that's asked to stay put, and where.
+fn Strip.first_pin(self, foci: [Focus]) -> Pin? {
+  match foci[try find_pinned(foci)] {
+    :pointer(pixel) => Pin { item: try @item_under(pixel), pixel }
+    :held(item, pixel) => Pin { item, pixel }
+    :item(_) | :position(_) => none
+  }
+}
+
+fn Strip.magnify_pinned(self, pin: Pin, centers: [F64], lens: Lens) -> Layout {
+  proved require @is_inside(:held(pin.item, pin.pixel)) and @has_room_for(pin.item)
+  proved require warp.never_falls(centers)
+
+  slot = @resting.slot_of(pin.item) else never
+  if not slot.is_bundle() and not warp.magnifies(lens, @even().scale) { return @resting }
+
+  pointer = @pointer_at(pin.pixel) else never
+  anchor = if pointer.pin == pin {
+    @pointer_anchor(pointer, lens)
+  } else {
+    @held_anchor(pin, centers, lens)
   }
 
-  none
+  @magnify_around(anchor, centers, lens)
 }
 
 // An item that stays put, and what's on each side of it.
@@ -263,10 +297,7 @@ fn Strip.pointer_at(self, pixel: Int) -> Pointer? {
 
   item = try @item_under(pixel)
   slot = try @resting.slot_at(pixel)
-
-  // A pixel is a range, and may hold a whole item. The pointer is taken to be as far through that
-  // range as it is along the strip, so that near an end the item grows toward the side with room.
-  along = (F64(pixel) + 0.5) / F64(@resting.length)
+  along = @along(pixel)
   fraction = if slot.is_bundle() {
     along
   } else {
@@ -276,15 +307,22 @@ fn Strip.pointer_at(self, pixel: Int) -> Pointer? {
   Pointer { pin: Pin { item, pixel }, original: @position_in(item, fraction), along }
 }
 
+// A pixel is a range, and may hold a whole item. The pointer is taken to be as far through that
+// range as it is along the strip, so that near an end the item grows toward the side with room.
+fn Strip.along(self, pixel: Int) -> F64 { (F64(pixel) + 0.5) / F64(@resting.length) }
+
 // Returns the original position of a focus, or none if it's outside the strip.
-fn Strip.center_of(self, focus: Focus) -> F64? {
+fn Strip.center_of(self, focus: Focus, is_pinned: Bool) -> F64? {
   claim (result is not none) == @is_inside(focus)
 
   match focus {
     :pointer(pixel) => @pointer_at(pixel)?.original
+    :held(item, pixel) if is_pinned and @item_under(pixel) == item => @pointer_at(pixel)?.original
+    :held(item, pixel) if 0 <= item < @resting.item_count and 0 <= pixel < @resting.length =>
+      @position_in(item, 0.5)
     :item(item) if 0 <= item < @resting.item_count => @position_in(item, 0.5)
     :position(position) if 0.0 <= position <= F64(@resting.base_total) => position
-    :item(_) | :position(_) => none
+    :held(_, _) | :item(_) | :position(_) => none
   }
 }
 
@@ -328,6 +366,7 @@ spec fn are_running_totals(edges: [Size], base_sizes: [Int]) -> Bool {
 spec fn Strip.is_inside(self, focus: Focus) -> Bool {
   match focus {
     :pointer(pixel) => 0 <= pixel < @resting.length
+    :held(item, pixel) => 0 <= item < @resting.item_count and 0 <= pixel < @resting.length
     :item(item) => 0 <= item < @resting.item_count
     :position(position) => 0.0 <= position <= F64(@resting.base_total)
   }
@@ -337,6 +376,6 @@ spec fn Strip.is_unmagnified_by(self, lens: Lens) -> Bool {
   lens.scale <= F64(@resting.length) / F64(@resting.base_total) or lens.min_context == 1.0
 }
 
-spec fn Strip.points_at_bundle(self, foci: [Focus]) -> Bool {
-  first_pointer(foci) is some(pixel) and @resting.slot_at(pixel) is some(slot) and slot.is_bundle()
+spec fn Strip.pins_bundled_item(self, foci: [Focus]) -> Bool {
+  @first_pin(foci) is some(pin) and @resting.slot_of(pin.item) is some(slot) and slot.is_bundle()
 }

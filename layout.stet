@@ -334,6 +334,12 @@ pub spec fn keeps_pin(slots: [Slot], item: Int, pixel: Int) -> Bool {
   }
 }
 
+pub spec fn is_alone(slots: [Slot], item: Int) -> Bool {
+  every slot in slots {
+    if slot.has_item(item) { slot.count == 1 }
+  }
+}
+
 spec fn is_on_its_side(pin: Pin, item: Int, home: Int) -> Bool {
   (item < pin.item) == (home < pin.pixel) and (item > pin.item) == (home > pin.pixel)
 }

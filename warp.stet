@@ -99,6 +99,11 @@ pub fn spare_pixels(original: Span, resting_scale: F64, lens: Lens) -> F64 {
   original.size() * resting_scale * (1.0 - lens.min_context)
 }
 
+// Returns how many more pixels than at rest a span can fill, without exceeding both scales.
+pub fn fillable_pixels(original: Span, resting_scale: F64, lens: Lens) -> F64 {
+  original.size() * max(lens.scale - resting_scale, 0.0)
+}
+
 // The span has `gained` more pixels than at rest, or fewer if that's negative. `foci` are original
 // positions.
 pub fn Warp.new(original: Span, resting_scale: F64, gained: F64, foci: [F64], lens: Lens) -> Warp {

@@ -136,6 +136,8 @@ test "a lens on small items far along a vast strip gives the plain version's lay
   resting = Strip.new(base, room.pixels()).resting
   foci: List<Focus> = places.map(place => match focus_at(place, small, small.size) {
     :pointer(item) => :pointer(resting.slot_of(item + 1)?.start else panic("it's an item"))
+    :held(item, over) =>
+      :held(item + 1, resting.slot_of(over + 1)?.start else panic("it's an item"))
     :item(item) => :item(item + 1)
     :position(position) => :position(F64(before) + position)
   })

@@ -187,7 +187,7 @@ pub fn compared_with_plain(
 
   centers = foci.map(focus => match focus {
     :pointer(pixel) => plain_pointer(strip, base, pixel).original
-    :item(item) => F64(base[..item].sum()) + F64(base[item]) / 2.0
+    :item(item) | :held(item, _) => F64(base[..item].sum()) + F64(base[item]) / 2.0
     :position(position) => position
   })
 

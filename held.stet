@@ -1,0 +1,57 @@
+// Says where a held item goes. It keeps the size that an ordinary focus would give it, and slides
+// toward its pixel as far as the items on each side allow.
+
+part of fisheye
+
+// Returns the first and last pixels for an item that leave one for each side that has items.
+fn Strip.pixels_for(self, item: Int) -> (Int, Int) {
+  first = if item > 0 { 1 } else { 0 }
+  last = if item < @resting.item_count - 1 { @resting.length - 2 } else { @resting.length - 1 }
+  (first, last)
+}
+
+fn Strip.has_room_for(self, item: Int) -> Bool {
+  (first, last) = @pixels_for(item)
+  first <= last
+}
+
+// A drift is how far the item's start moves from its exact resting place.
+fn Strip.held_anchor(self, pin: Pin, centers: [F64], lens: Lens) -> Anchor {
+  proved require 0 <= pin.item < @resting.item_count and @has_room_for(pin.item)
+  proved require warp.never_falls(centers)
+  claim result.pin.item == pin.item and result.pin.fits(@resting.item_count, @resting.length)
+
+  even = @even()
+  before = span_to(@edges[pin.item])
+  after = Span { start: F64(@edges[pin.item + 1]), end: F64(@resting.base_total) }
+  ordinary = @unpinned_warp(centers, lens)
+  growth = ordinary.shift(after.start) - ordinary.shift(before.end)
+  size = (after.start - before.end) * even.scale + growth
+
+  (first, last) = @pixels_for(pin.item)
+  pixel = pin.pixel.clamp(first, last)
+  to_pixel = even.at(@edges[pin.item]).distance_to(pixel)
+  wanted = to_pixel + @along(pixel) * (1.0 - size)
+
+  // The side before gains the drift, and the side after loses that and the item's growth.
+  least = max(
+    -warp.spare_pixels(before, even.scale, lens),
+    -warp.fillable_pixels(after, even.scale, lens) - growth,
+  )
+  most = min(
+    warp.fillable_pixels(before, even.scale, lens),
+    warp.spare_pixels(after, even.scale, lens) - growth,
+  )
+  drift = min(max(wanted, least), most)
+
+  // An item is over a pixel if it has half of it, or half of the item is in it.
+  overlap = min(size, 1.0) / 2.0
+  over_pixel = min(max(drift, to_pixel + (overlap - size)), to_pixel + (1.0 - overlap))
+  missed_by = drift - over_pixel
+  given_way = missed_by.abs().ceil().copysign(missed_by).to_int_clamped(first - pixel, last - pixel)
+  Anchor {
+    pin: Pin { ..pin, pixel: pixel + given_way },
+    before: Side { original: before, gained: drift },
+    after: Side { original: after, gained: -(drift + growth) },
+  }
+}
