@@ -46,9 +46,15 @@ fn Strip.held_anchor(self, pin: Pin, centers: [F64], lens: Lens) -> Anchor {
 
   // An item is over a pixel if it has half of it, or half of the item is in it.
   overlap = min(size, 1.0) / 2.0
-  over_pixel = min(max(drift, to_pixel + (overlap - size)), to_pixel + (1.0 - overlap))
-  missed_by = drift - over_pixel
-  given_way = missed_by.abs().ceil().copysign(missed_by).to_int_clamped(first - pixel, last - pixel)
+  start = drift - to_pixel
+  given_way = if drift > wanted {
+    midpoint.pixel_at(start + overlap).to_int_clamped(0, last - pixel)
+  } else if drift < wanted {
+    midpoint.pixel_at(start + size - overlap).to_int_clamped(first - pixel, 0)
+  } else {
+    0
+  }
+
   Anchor {
     pin: Pin { ..pin, pixel: pixel + given_way },
     before: Side { original: before, gained: drift },

@@ -43,6 +43,9 @@ pub fn Even.at(self, position: Size) -> Place {
 // sizes don't land just this far short of an edge.
 const nudge = 1.0 / 65_537.0
 
+// Returns the pixel that a magnified position counts as in, as it would for an item's center.
+pub fn pixel_at(magnified: F64) -> F64 { (magnified + nudge / 2.0).floor() }
+
 // `magnified` says where a position would be drawn if pixels could be split.
 pub fn warped(from: Size, to: Size, magnified: pure fn(Size) -> Place) -> Size {
   start = magnified(from)

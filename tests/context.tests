@@ -2,7 +2,7 @@
 // plain version could share a mistake with the package.
 import fisheye { Focus, Layout, Lens, Strip }
 import ./helpers { counts }
-import ./model { Place, Setting, focus_at }
+import ./model { Percent, Place, Setting, focus_at }
 
 const usual = 20
 
@@ -56,6 +56,25 @@ test "one pointer bundles nothing where the lens leaves every item a pixel" (
     for lens in lenses(strip, percent, zoom, reach) {
       for pixel in 0..strip.resting.length {
         expect counts(strip.magnify([:pointer(pixel)], lens)).max() == 1
+      }
+    }
+  }
+}
+
+test "a held focus bundles nothing where the lens leaves every item a pixel" (
+  odd: List<(Taller, Run)>,
+  kept: Kept,
+  zoom: Setting,
+  reach: Setting,
+  row: Percent,
+) {
+  base = rows(odd.first_items(8).map(((size, run)) => (Int(size), Int(run))))
+  item = (base.size - 1) * row / 100
+  for percent in [kept, 90, 100] {
+    strip = Strip.new(base, snug_length(base, percent))
+    for lens in lenses(strip, percent, zoom, reach) {
+      for pixel in 0..strip.resting.length {
+        expect counts(strip.magnify([:held(item, pixel)], lens)).max() == 1
       }
     }
   }

@@ -1,5 +1,6 @@
 import fisheye { Falloff, Focus, FocusOutside, Lens, Slot, Strip }
-import ./helpers { counts, long_table, own_slot, reading_lens, sizes }
+import ./helpers { BaseSize, Length, base_sizes, counts, long_table, own_slot, reading_lens, sizes }
+import ./model { Percent, Place, Setting, focus_at }
 
 fn held_row(row: Int, pixel: Int) -> Slot {
   own_slot(long_table().magnify([:held(row, pixel)], reading_lens()), row)
@@ -84,4 +85,61 @@ test "under a lens that magnifies nothing, a held item stays where it rests, and
   roomy = Strip.new([32, 35, 20, 20, 32], 7)
   expect roomy.magnify([:held(3, 1)], lens).slots == roomy.resting.slots
   expect counts(Strip.new(List.filled(15, 10), 5).magnify([:held(10, 1)], lens)) == [3, 3, 4, 1, 4]
+}
+
+// The rows before the held one are left 7.5 pixels, and the smallest have exactly one each.
+test "giving way to the middle of a pixel doesn't bundle items that min_context leaves a pixel" {
+  strip = Strip.new([28, 20, 20, 20, 22, 20, 20, 20, 640], 45)
+  lens = Lens { scale: 45.0 / 810.0 * 1.05, radius: 1.0, min_context: 0.9 }
+  expect counts(strip.magnify([:held(7, 0)], lens)).max() == 1
+}
+
+test "holding a pointer's own item gives its layout, at every pixel and with any other foci" (
+  first: BaseSize,
+  rest: List<BaseSize>,
+  length: Length,
+  places: List<Place>,
+) {
+  base = base_sizes(first, rest)
+  strip = Strip.new(base, length)
+  others = places.first_items(3).map(place => focus_at(place, base, length))
+  for pixel in 0..length {
+    item = helpers.plain_item_under(strip.resting, pixel)
+    expect_same_layout(strip, [Focus.held(item, pixel)] + others, [Focus.pointer(pixel)] + others)
+  }
+}
+
+// This is worked out from the base sizes alone, since the plain version could share a mistake.
+test "a held item is never too large, and is over any pixel that suits both sides" (
+  first: BaseSize,
+  rest: List<BaseSize>,
+  extra: Length,
+  row: Percent,
+  zoom: Setting,
+  reach: Setting,
+  context: Percent,
+) {
+  base = base_sizes(first, rest)
+  (length, item) = (2 + extra, (base.size - 1) * row / 100)
+  strip = Strip.new(base, length)
+  resting = F64(length) / F64(base.sum())
+  lens = Lens {
+    scale: resting * F64(zoom) / 10.0,
+    radius: F64(reach),
+    min_context: F64(context) / 100.0,
+  }
+
+  (least, most) = (resting * lens.min_context, max(resting, lens.scale))
+  (before, after) = (F64(base[..item].sum()), F64(base[item + 1..].sum()))
+  largest = most * F64(base[item]) + 1.0
+  for pixel in 0..length {
+    if strip.item_under(pixel) == item { continue }
+
+    slot = own_slot(strip.magnify([:held(item, pixel)], lens), item)
+    expect F64(slot.size) <= largest
+    if least * before + largest <= F64(pixel) <= most * before - 1.0
+        and least * after + largest <= F64(length - 1 - pixel) <= most * after - 1.0 {
+      expect slot.has_pixel(pixel)
+    }
+  }
 }

@@ -10,7 +10,7 @@ pub type Curve = flat | linear | smooth | dome | joined(Heights)
 pub type Heights = List<Percent> where 2 <= it.size <= 6
 pub type Percent = Int where 0 <= it <= 100
 pub type Setting = Int where 1 <= it <= 400
-pub type Place = pointer(Percent) | item(Percent) | position(Percent)
+pub type Place = pointer(Percent) | held(Percent, Percent) | item(Percent) | position(Percent)
 
 pub data Plain { curve: Curve, scale: F64, radius: F64, min_context: F64, centers: List<F64> = [] }
 
@@ -139,16 +139,69 @@ fn Plain.edges(self, base: [Int], length: Int, pointer: Pointer?) -> List<F64> {
   before.map(x => min(x, pixel)) + after.map(x => max(magnified + x, pixel + 1.0)) + [F64(length)]
 }
 
+// A hold needs a pixel for each side, and either a lens that magnifies or a bundle to leave.
+fn Plain.moves_held_item(self, resting: Layout, item: Int) -> Bool {
+  sides = min(item, 1) + min(resting.item_count - 1 - item, 1)
+  magnifies = @scale > F64(resting.length) / F64(resting.base_total) and @min_context < 1.0
+  resting.length > sides and (magnifies or resting.slot_of(item)?.count != 1)
+}
+
+// Returns the edges around a held item, having checked that the layout draws it over its pixel.
+fn Plain.held_edges(
+  self,
+  base: [Int],
+  layout: Layout,
+  item: Int,
+  asked: Int,
+  slack: F64,
+) -> List<F64> {
+  edges = List.filled_by(base.size + 1, at => F64(base[..at].sum()))
+  (length, total) = (F64(layout.length), F64(base.sum()))
+  (base_before, base_after) = (edges[item], total - edges[item + 1])
+  (least, most) = (length / total * @min_context, max(@scale, length / total))
+  ordinary = @edges(base, layout.length, none)
+  size = ordinary[item + 1] - ordinary[item]
+
+  (first, last) = (min(base_before, 1.0), length - 1.0 - min(base_after, 1.0))
+  wanted = F64(asked).clamp(first, last)
+  along = (wanted + 0.5) / length
+  var start = wanted + along - along * size
+  start = start.clamp(length - most * base_after - size, length - least * base_after - size)
+  start = start.clamp(least * base_before, most * base_before)
+
+  // It's over the nearest pixel that it has half of, or that has half of it. Where that's
+  // too close to call, we go by the layout.
+  slot = helpers.own_slot(layout, item)
+  inset = min(size, 1.0) / 2.0
+  [low, high] = [start - slack, start + slack].map(from => {
+    min(max(wanted, (from + inset).floor()), (from + size - inset).floor()).clamp(first, last)
+  }) else never
+
+  (drawn_first, drawn_last) = (F64(slot.start), F64(slot.start + slot.size - 1))
+  expect low <= drawn_last and drawn_first <= high
+  pixel = wanted.clamp(max(low, drawn_first), min(high, drawn_last))
+
+  end = start + size
+  before = @spread(edges[1..item + 1], 0.0, base_before, start, least)
+  after = @spread(edges[item + 1..base.size], edges[item + 1], total, length - end, least)
+  [0.0] + before.map(x => min(x, pixel)) + after.map(x => max(end + x, pixel + 1.0)) + [length]
+}
+
 pub fn focus_at(place: Place, base: [Int], length: Int) -> Focus {
   match place {
     :pointer(percent) => :pointer((length - 1) * percent / 100)
+    :held(item, pixel) => :held((base.size - 1) * item / 100, (length - 1) * pixel / 100)
     :item(percent) => :item((base.size - 1) * percent / 100)
     :position(percent) => :position(min(F64(base.sum()) * F64(percent) / 100.0, F64(base.sum())))
   }
 }
 
-fn first_pixel(foci: [Focus]) -> Int? {
-  foci.filter_map(focus => if focus is :pointer(pixel) { some(pixel) } else { none }).first()
+// Replaces the first held focus with a pointer, if it's no different.
+fn simplified(foci: [Focus], resting: Layout) -> List<Focus> {
+  at = foci.find_where(focus => focus is :pointer(_) | :held(_, _)) else return foci
+  :held(item, pixel) = foci[at] else return foci
+  if helpers.plain_item_under(resting, pixel) != item { return foci }
+  foci[..at] + [Focus.pointer(pixel)] + foci[at + 1..]
 }
 
 // Rule 5, and that rounding moves no edge by more than a pixel.
@@ -185,20 +238,27 @@ pub fn compared_with_plain(
     min_context: lens.min_context,
   })
 
-  centers = foci.map(focus => match focus {
+  plain_foci = simplified(foci, strip.resting)
+  centers = plain_foci.map(focus => match focus {
     :pointer(pixel) => plain_pointer(strip, base, pixel).original
     :item(item) | :held(item, _) => F64(base[..item].sum()) + F64(base[item]) / 2.0
     :position(position) => position
   })
 
-  pointer = first_pixel(foci).map(pixel => plain_pointer(strip, base, pixel))
+  plain = Plain { ..lens, centers }
+  slack = curve_slack + rounding
+  exact = match plain_foci.first_where(focus => focus is :pointer(_) | :held(_, _)) {
+    some(:pointer(pixel)) => {
+      expect_pinned(strip, layout, pixel)
+      plain.edges(base, length, plain_pointer(strip, base, pixel))
+    }
+    some(:held(item, pixel)) if plain.moves_held_item(strip.resting, item) =>
+      plain.held_edges(base, layout, item, pixel, slack)
+    else => plain.edges(base, length, none)
+  }
+
   expect_tiling(layout, base.size, length)
-  expect_close(
-    layout,
-    Plain { ..lens, centers }.edges(base, length, pointer),
-    curve_slack + rounding,
-  )
-  if first_pixel(foci) is some(pixel) { expect_pinned(strip, layout, pixel) }
+  expect_close(layout, exact, slack)
   layout
 }
 
@@ -249,6 +309,11 @@ test "extreme lenses and strips still keep the rules" {
       expect_tiling(layout, base.size, length)
       expect_pinned(strip, layout, pixel)
       helpers.expect_slots_map(layout, base)
+      for item in 0..base.size {
+        held = strip.magnify([:held(item, pixel), :item(0)], lens)
+        expect_tiling(held, base.size, length)
+        expect length < 3 or held.slot_of(item)?.count == 1
+      }
     }
   }
 }
