@@ -5,7 +5,7 @@
 
 pub module
 
-part held, proofs/bundles
+part held, tracker, proofs/bundles
 
 must not panic
 

@@ -1,0 +1,111 @@
+import fisheye { Focus, FocusOutside, PixelOutside, Strip, Tracker }
+import ./helpers { BaseSize, Length, base_sizes, counts, long_table, own_slot, reading_lens }
+import ./model { Percent }
+
+fn moved_to(pixel: Int) -> Tracker {
+  var tracker = Tracker.new(long_table(), reading_lens())
+  tracker.move_to(pixel)
+  tracker
+}
+
+fn expect_layout_of(tracker: Tracker, foci: [Focus]) {
+  expect tracker.layout.slots == long_table().magnify(foci, reading_lens()).slots
+}
+
+fn expect_readable(tracker: Tracker, row: Int, pixel: Int) {
+  slot = own_slot(tracker.layout, row)
+  expect tracker.current() == row and slot.has_pixel(pixel) and slot.detail == 2
+}
+
+test "a tracker starts with only its other foci, and leaving brings them back" {
+  var tracker = Tracker.new(long_table(), reading_lens(), [:item(80_000)])
+  for _ in 0..2 {
+    tracker.step(1)
+    expect tracker.current() is none
+    expect_layout_of(tracker, [:item(80_000)])
+
+    tracker.move_to(300)
+    expect tracker.current() == 50_083
+    expect_layout_of(tracker, [:pointer(300), :item(80_000)])
+    tracker.leave()
+  }
+}
+
+test "the other foci are checked when a tracker is made" {
+  expect Tracker.new(long_table(), reading_lens(), [:item(5), :held(5, 600)]) fails FocusOutside {
+    index: 1,
+  }
+}
+
+test "steps reach the rows between two pixels, and a twitch or a refused move doesn't lose them" {
+  var tracker = moved_to(300)
+  for row in 50_084..=50_250 {
+    tracker.step(1)
+    expect_readable(tracker, row, 300)
+  }
+
+  tracker.move_to(300)
+  expect tracker.move_to(600) fails PixelOutside { pixel: 600 }
+  expect tracker.move_to(-1) fails PixelOutside { pixel: -1 }
+  expect tracker.current() == 50_250
+  expect_layout_of(tracker, [:held(50_250, 300)])
+
+  tracker.step(-167)
+  expect_layout_of(tracker, [:pointer(300)])
+}
+
+expect "{PixelOutside { pixel: 600 }}" == "pixel 600 is outside the strip"
+
+test "a step stops at the ends, and giving way doesn't move the pointer" {
+  (by, row, start) = each((Int.max_value(), 99_999, 580), (Int.min_value(), 0, 0))
+  var tracker = moved_to(300)
+  for amount in [by, by.sign()] {
+    tracker.step(amount)
+    slot = own_slot(tracker.layout, row)
+    expect tracker.current() == row and slot.start == start and slot.size == 20
+    expect_layout_of(tracker, [:held(row, 300)])
+  }
+
+  tracker.step(50_083 - row)
+  expect_layout_of(tracker, [:pointer(300)])
+}
+
+test "in three pixels each item is alone in turn" {
+  var tracker = Tracker.new(Strip.new(List.filled(5, 10), 3), reading_lens())
+  tracker.move_to(0)
+  for item, extent in [(0, 2), (1, 1), (1, 1), (1, 1), (1, 2)] {
+    slot = own_slot(tracker.layout, item)
+    expect tracker.current() == item and (Int(slot.start), Int(slot.size)) == extent
+    tracker.step(1)
+  }
+}
+
+test "in one pixel each item is current in turn, and they stay bundled" {
+  var tracker = Tracker.new(Strip.new(List.filled(5, 10), 1), reading_lens())
+  tracker.move_to(0)
+  for item in 0..5 {
+    expect tracker.current() == item and counts(tracker.layout) == [5]
+    tracker.step(1)
+  }
+}
+
+test "from any pixel, steps of one reach every item in order, and draw it alone" (
+  first: BaseSize,
+  rest: List<BaseSize>,
+  length: Length,
+  along: Percent,
+) {
+  base = base_sizes(first, rest)
+  var tracker = Tracker.new(Strip.new(base, length), reading_lens())
+  tracker.move_to((length - 1) * along / 100)
+  for item in reverse 0..(try tracker.current()) {
+    tracker.step(-1)
+    expect tracker.current() == item
+  }
+
+  for item in 0..base.size {
+    expect tracker.current() == item
+    expect length < 3 or tracker.layout.slot_of(item)?.count == 1
+    tracker.step(1)
+  }
+}
