@@ -119,12 +119,7 @@ pub fn Strip.item_under(self, pixel: Int) -> Int? {
     @resting.slot_at(pixel) is some(slot) and slot.has_item(item)
   }
 
-  slot = try @resting.slot_at(pixel)
-  if pixel == 0 { return 0 }
-  if pixel == @resting.length - 1 { return @resting.item_count - 1 }
-
-  half_pixels = 2 * (pixel - slot.start) + 1
-  slot.first + (slot.count.mul_div(half_pixels, 2 * slot.size, :floor) else never)
+  layout.item_under(@resting, pixel)
 }
 
 // Lays the strip out with a lens on each focus. Where lenses overlap, the nearest focus decides.
@@ -157,9 +152,13 @@ pub fn Strip.magnify(self, foci: [Focus], lens: Lens) -> Layout fails FocusOutsi
     result.slots == @resting.slots
   }
 
+  @lay_out(foci, lens, may_give_way: true)
+}
+
+fn Strip.lay_out(self, foci: [Focus], lens: Lens, may_give_way: Bool) -> Layout fails FocusOutside {
   centers = @centers_of(foci)
   if @first_pin(foci) is some(pin) and @has_room_for(pin.item) {
-    return @magnify_pinned(pin, centers, lens)
+    return @magnify_pinned(pin, centers, lens, may_give_way)
   }
 
   whole = @unpinned_warp(centers, lens)
@@ -208,18 +207,19 @@ fn Strip.first_pin(self, foci: [Focus]) -> Pin? {
   }
 }
 
-fn Strip.magnify_pinned(self, pin: Pin, centers: [F64], lens: Lens) -> Layout {
+fn Strip.magnify_pinned(self, pin: Pin, centers: [F64], lens: Lens, may_give_way: Bool) -> Layout {
   proved require @is_inside(:held(pin.item, pin.pixel)) and @has_room_for(pin.item)
   proved require warp.never_falls(centers)
 
   slot = @resting.slot_of(pin.item) else never
-  if not slot.is_bundle() and not warp.magnifies(lens, @even().scale) { return @resting }
+  can_rest = not slot.is_bundle() and (may_give_way or slot.has_pixel(pin.pixel))
+  if can_rest and not warp.magnifies(lens, @even().scale) { return @resting }
 
   pointer = @pointer_at(pin.pixel) else never
   anchor = if pointer.pin == pin {
     @pointer_anchor(pointer, lens)
   } else {
-    @held_anchor(pin, centers, lens)
+    @held_anchor(pin, centers, lens, may_give_way)
   }
 
   @magnify_around(anchor, centers, lens)

@@ -16,10 +16,11 @@ fn Strip.has_room_for(self, item: Int) -> Bool {
 }
 
 // A drift is how far the item's start moves from its exact resting place.
-fn Strip.held_anchor(self, pin: Pin, centers: [F64], lens: Lens) -> Anchor {
+fn Strip.held_anchor(self, pin: Pin, centers: [F64], lens: Lens, may_give_way: Bool) -> Anchor {
   proved require 0 <= pin.item < @resting.item_count and @has_room_for(pin.item)
   proved require warp.never_falls(centers)
   claim result.pin.item == pin.item and result.pin.fits(@resting.item_count, @resting.length)
+  claim if not may_give_way and pin.fits(@resting.item_count, @resting.length) { result.pin == pin }
 
   even = @even()
   before = span_to(@edges[pin.item])
@@ -42,21 +43,30 @@ fn Strip.held_anchor(self, pin: Pin, centers: [F64], lens: Lens) -> Anchor {
     warp.fillable_pixels(before, even.scale, lens),
     warp.spare_pixels(after, even.scale, lens) - growth,
   )
-  drift = min(max(wanted, least), most)
+  allowed = min(max(wanted, least), most)
 
   // An item is over a pixel if it has half of it, or half of the item is in it.
   overlap = min(size, 1.0) / 2.0
-  start = drift - to_pixel
-  given_way = if drift > wanted {
+  start = allowed - to_pixel
+  missed_by = if allowed > wanted {
     midpoint.pixel_at(start + overlap).to_int_clamped(0, last - pixel)
-  } else if drift < wanted {
+  } else if allowed < wanted {
     midpoint.pixel_at(start + size - overlap).to_int_clamped(first - pixel, 0)
   } else {
     0
   }
 
+  // If the pixel can't give way then the sides do, just enough to bring the item over it.
+  drift = if may_give_way or missed_by == 0 {
+    allowed
+  } else if missed_by > 0 {
+    to_pixel + 1.0 - overlap - midpoint.nudge
+  } else {
+    to_pixel + overlap - size
+  }
+
   Anchor {
-    pin: Pin { ..pin, pixel: pixel + given_way },
+    pin: Pin { ..pin, pixel: if may_give_way { pixel + missed_by } else { pixel } },
     before: Side { original: before, gained: drift },
     after: Side { original: after, gained: -(drift + growth) },
   }

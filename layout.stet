@@ -62,6 +62,19 @@ pub fn Layout.slot_at(self, pixel: Int) -> Slot? {
   @slots[@slots.partition_point(slot => slot.start <= pixel) - 1]
 }
 
+// Returns the item that a pointer picks from what's drawn, by the rule that Strip.item_under gives.
+pub fn item_under(drawn: Layout, pixel: Int) -> Int? {
+  claim (result is not none) == (0 <= pixel < drawn.length)
+  claim if result is some(item) { drawn.slot_at(pixel) is some(slot) and slot.has_item(item) }
+
+  slot = try drawn.slot_at(pixel)
+  if pixel == 0 { return 0 }
+  if pixel == drawn.length - 1 { return drawn.item_count - 1 }
+
+  half_pixels = 2 * (pixel - slot.start) + 1
+  slot.first + (slot.count.mul_div(half_pixels, 2 * slot.size, :floor) else never)
+}
+
 // Returns where an original position is drawn, or none if it's outside the strip. Each slot is
 // stretched evenly, so its original edges map exactly to its drawn ones.
 pub fn Layout.to_magnified(self, original: F64) -> F64? {

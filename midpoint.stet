@@ -41,7 +41,7 @@ pub fn Even.at(self, position: Size) -> Place {
 // Items of exactly a pixel often have their centers on pixel edges, where rounding would send some
 // each way and so bundle them. This sends them all forward. The divisor is a prime, so that round
 // sizes don't land just this far short of an edge.
-const nudge = 1.0 / 65_537.0
+pub const nudge = 1.0 / 65_537.0
 
 // Returns the pixel that a magnified position counts as in, as it would for an item's center.
 pub fn pixel_at(magnified: F64) -> F64 { (magnified + nudge / 2.0).floor() }

@@ -15,8 +15,10 @@ pub type Tracker {
   lens: Lens,
   others: List<Focus>,
   pointer: Pin? = none,  // The current item, and the pointer's own pixel, which never gives way.
+  is_locked: Bool = false,
   pub readonly layout: Layout,
 }
+  claim @layout.length == @strip.resting.length and @layout.item_count == @strip.resting.item_count
   claim @others.all(focus => @strip.is_inside(focus))
   claim if @pointer is some(pin) { @strip.is_inside(:held(pin.item, pin.pixel)) }
 
@@ -30,13 +32,28 @@ pub fn Tracker.new(take strip: Strip, take lens: Lens, others: [Focus] = []) -> 
 // Returns the item that a click would be on, or none if there's no pointer.
 pub fn Tracker.current(self) -> Int? { @pointer?.item }
 
+// Unlocked, this is a pointer at that pixel. Locked, it picks the item that's now drawn there.
 // Moving to the pointer's own pixel changes nothing, so a sideways twitch loses no steps.
 pub fn Tracker.move_to(edit self, pixel: Int) fails PixelOutside {
   if @pointer?.pixel == pixel { return }
 
-  item = @strip.item_under(pixel) else fail PixelOutside { pixel }
-  @layout = @layout_with([:pointer(pixel)])
+  picked = if @is_locked { layout.item_under(@layout, pixel) } else { @strip.item_under(pixel) }
+  item = picked else fail PixelOutside { pixel }
+  if not @is_locked {
+    @layout = @layout_with([:pointer(pixel)])
+  } else if @needs_lens(item) {
+    @layout = @layout_with([:held(item, pixel)], may_give_way: false)
+  }
+
   @pointer = Pin { item, pixel }
+}
+
+// Whether a locked move onto an item has to bring the lens to it.
+fn Tracker.needs_lens(self, item: Int) -> Bool {
+  proved require 0 <= item < @layout.item_count
+
+  slot = @layout.slot_of(item) else never
+  slot.is_bundle() or (@current() != item and slot.detail < @strip.detail_sizes.size)
 }
 
 // Changes the current item by that many, stopping at the ends, and holds it at the pointer's pixel.
@@ -49,14 +66,18 @@ pub fn Tracker.step(edit self, by: Int) {
   @pointer = Pin { item: next, pixel }
 }
 
+pub fn Tracker.lock(edit self) { @is_locked = true }
+pub fn Tracker.unlock(edit self) { @is_locked = false }
+
 // Returns it to how it started.
 pub fn Tracker.leave(edit self) {
   @layout = @layout_with([])
   @pointer = none
+  @is_locked = false
 }
 
-fn Tracker.layout_with(self, own: [Focus]) -> Layout {
+fn Tracker.layout_with(self, own: [Focus], may_give_way: Bool = true) -> Layout {
   proved require own.all(focus => @strip.is_inside(focus))
 
-  @strip.magnify(own + @others, @lens) catch _ { never }
+  @strip.lay_out(own + @others, @lens, may_give_way) catch _ { never }
 }

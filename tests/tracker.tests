@@ -1,4 +1,4 @@
-import fisheye { Focus, FocusOutside, PixelOutside, Strip, Tracker }
+import fisheye { Focus, FocusOutside, Lens, PixelOutside, Strip, Tracker }
 import ./helpers { BaseSize, Length, base_sizes, counts, long_table, own_slot, reading_lens }
 import ./model { Percent }
 
@@ -108,4 +108,71 @@ test "from any pixel, steps of one reach every item in order, and draw it alone"
     expect length < 3 or tracker.layout.slot_of(item)?.count == 1
     tracker.step(1)
   }
+}
+
+test "locked, a readable row stays where it is, and a small one gets the lens" {
+  var tracker = moved_to(300)
+  expect tracker.current() == 50_083
+
+  tracker.lock()
+  tracker.move_to(330)
+  expect_layout_of(tracker, [:pointer(300)])
+  slot = own_slot(tracker.layout, 50_085)
+  expect tracker.current() == 50_085 and slot.start == 328 and slot.size == 13
+
+  expect own_slot(tracker.layout, 50_086).size == 7
+  tracker.move_to(343)
+  expect_readable(tracker, 50_086, 343)
+
+  tracker.unlock()
+  tracker.move_to(343)
+  expect_layout_of(tracker, [:held(50_086, 343)])
+
+  tracker.move_to(344)
+  expect tracker.current() == 57_416
+  expect_layout_of(tracker, [:pointer(344)])
+}
+
+test "a locked move picks the middle of the bundle that's now drawn" {
+  var tracker = moved_to(300)
+  bundle = try tracker.layout.slot_at(500)
+  expect bundle.first == 79_994 and bundle.count == 200 and bundle.size == 1
+
+  tracker.lock()
+  tracker.move_to(500)
+  expect_readable(tracker, 80_094, 500)
+  expect moved_to(500).current() == 83_416
+}
+
+test "a locked move can land on a selected row, and leaving unlocks" {
+  var tracker = Tracker.new(long_table(), reading_lens(), [:item(80_000)])
+  tracker.move_to(300)
+  slot = own_slot(tracker.layout, 80_000)
+  expect slot.start == 480 and slot.size == 20
+
+  tracker.lock()
+  tracker.move_to(490)
+  expect tracker.current() == 80_000
+  expect_layout_of(tracker, [:pointer(300), :item(80_000)])
+
+  tracker.leave()
+  expect tracker.current() is none
+  expect_layout_of(tracker, [:item(80_000)])
+
+  tracker.move_to(330)
+  expect tracker.current() == 55_083
+}
+
+// Each move pushes the rest of the tiny items a pixel further in than their side could fill.
+test "a locked move doesn't give way, even where a held focus would" {
+  strip = Strip.new([1, 1, 1, 1, 992, 1, 1, 1, 1], 10, detail_sizes: [4])
+  lens = Lens { scale: each(0.001, 0.05), radius: 100.0 }
+  (pixels, item) = each(([0, 1, 2], 3), ([9, 8, 7], 5))
+  var tracker = Tracker.new(strip, lens)
+  tracker.lock()
+  for pixel in pixels { tracker.move_to(pixel) }
+
+  slot = own_slot(tracker.layout, item)
+  expect tracker.current() == item and slot.start == pixels[2] and slot.size == 1
+  expect not own_slot(strip.magnify([:held(item, pixels[2])], lens), item).has_pixel(pixels[2])
 }
