@@ -1,6 +1,6 @@
 // Lays out ten million rows in a built program, checks the rules at that size, and prints the
 // times.
-import fisheye { Focus, Layout, Lens, Strip }
+import fisheye { Focus, Layout, Lens, Strip, Tracker }
 
 const rows = 10_000_000
 const length = 2000
@@ -28,6 +28,29 @@ fn timed<E>(what: Str, times: Int, work: fn(Int) fails E) fails E {
   Console.print("{what}: {(Clock.monotonic() - started) / times}")
 }
 
+fn check_tracker(strip: Strip, lens: Lens) {
+  var tracker = Tracker.new(strip, lens, [:item(rows / 3)])
+  tracker.move_to(length / 2)
+  from = tracker.current() else panic("there's a pointer")
+  timed("one step", 200, turn => {
+    tracker.step(1)
+    if tracker.current() != from + turn + 1 { panic("step {turn} missed its row") }
+    check_current(tracker, length / 2)
+  })
+
+  tracker.lock()
+  timed("one locked move", length / 25, turn => {
+    tracker.move_to(turn * 25)
+    check_current(tracker, turn * 25)
+  })
+}
+
+fn check_current(tracker: Tracker, pixel: Int) {
+  check_tiling(tracker.layout, length)
+  slot = tracker.layout.slot_at(pixel) else panic("the pixel is inside the strip")
+  if tracker.current() != slot.first or slot.detail != 2 { panic("lost the row at {pixel}") }
+}
+
 fn main() {
   base_sizes = List.filled_by(rows, row => 16 + row % 9)
   lens = Lens { scale: 1.0, radius: 100.0 }
@@ -42,6 +65,8 @@ fn main() {
       panic("lost the row at {pixel}")
     }
   })
+
+  check_tracker(strip, lens)
 
   for count in [100, 100_000] {
     foci: List<Focus> = List.filled_by(count, at => :item(at * 7919 % rows))

@@ -1,6 +1,6 @@
 // What a lens has to leave for distant items. It's worked out from the base sizes alone, since the
 // plain version could share a mistake with the package.
-import fisheye { Focus, Layout, Lens, Strip }
+import fisheye { Focus, Layout, Lens, Strip, Tracker }
 import ./helpers { counts }
 import ./model { Percent, Place, Setting, focus_at }
 
@@ -75,6 +75,30 @@ test "a held focus bundles nothing where the lens leaves every item a pixel" (
     for lens in lenses(strip, percent, zoom, reach) {
       for pixel in 0..strip.resting.length {
         expect counts(strip.magnify([:held(item, pixel)], lens)).max() == 1
+      }
+    }
+  }
+}
+
+test "steps and locked moves bundle nothing where the lens leaves every item a pixel" (
+  odd: List<(Taller, Run)>,
+  kept: Kept,
+  zoom: Setting,
+  reach: Setting,
+  targets: List<(Percent, Percent)>,
+) {
+  base = rows(odd.first_items(8).map(((size, run)) => (Int(size), Int(run))))
+  for percent in [kept, 90, 100] {
+    length = snug_length(base, percent)
+    strip = Strip.new(base, length, detail_sizes: [length])
+    for lens in lenses(strip, percent, zoom, reach) {
+      var tracker = Tracker.new(strip, lens)
+      tracker.lock()
+      for (along, row) in targets {
+        tracker.move_to((length - 1) * along / 100)
+        expect counts(tracker.layout).max() == 1
+        tracker.step((base.size - 1) * row / 100 - (try tracker.current()))
+        expect counts(tracker.layout).max() == 1
       }
     }
   }

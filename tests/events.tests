@@ -1,0 +1,124 @@
+// Gives a tracker any events, and checks each one against a plain reading of its rules.
+import fisheye { Focus, Layout, Lens, PixelOutside, Strip, Tracker }
+import ./helpers { BaseSize, Length, base_sizes, expect_tiling, own_slot, plain_item_under }
+import ./model { Percent, Place, Setting, focus_at }
+
+type Few = Int where -3 <= it <= 3
+
+// A jump goes to part of the way along the strip, and a shift moves by a few pixels.
+type Event = jump(Percent) | shift(Few) | step(Few) | spin(Int) | lock | unlock | leave
+
+data Expected {
+  strip: Strip,
+  base: List<Int>,
+  top_detail: Int,
+  lens: Lens,
+  others: List<Focus>,
+  layout: Layout,
+  pixel: Int? = none,
+  item: Int? = none,
+  is_locked: Bool = false,
+}
+
+fn Expected.layout_of(self, own: [Focus]) -> Layout { @strip.magnify(own + @others, @lens) }
+
+fn Expected.move_to(edit self, edit tracker: Tracker, pixel: Int) {
+  if not (0 <= pixel < @layout.length) {
+    expect tracker.move_to(pixel) fails PixelOutside { .. }
+    return
+  }
+
+  tracker.move_to(pixel)
+  if @pixel == pixel { return }
+
+  item = plain_item_under(if @is_locked { @layout } else { @strip.resting }, pixel)
+  slot = @layout.slot_of(item) else panic("it's an item")
+  if not @is_locked {
+    @layout = @layout_of([:pointer(pixel)])
+  } else if not (slot.count == 1 and (@item == item or slot.detail == @top_detail)) {
+    @layout = @layout_of([:held(item, pixel)])
+    if not @layout.slots.any(each => each.has_item(item) and each.has_pixel(pixel)) {
+      @expect_held_firmly(tracker.layout, item, pixel)
+      @layout = tracker.layout
+    }
+  }
+
+  @pixel = pixel
+  @item = item
+}
+
+// No list of foci gives this layout. An item at an end has to reach from there to its pixel.
+fn Expected.expect_held_firmly(self, layout: Layout, item: Int, pixel: Int) {
+  slot = own_slot(layout, item)
+  scale = max(@lens.scale, F64(layout.length) / F64(layout.base_total))
+  expect slot.has_pixel(pixel)
+  expect F64(slot.size) <= scale * F64(@base[item]) + 1.0
+    or (item == 0 and slot.size == pixel + 1)
+    or (item == @base.size - 1 and slot.start == pixel)
+  expect layout.slots.all(each => each.count == 1 or each.size <= 2)
+}
+
+fn Expected.step(edit self, edit tracker: Tracker, by: Int) {
+  tracker.step(by)
+  (some(item), some(pixel)) = (@item, @pixel) else return
+  next = Int(min(max(i128(item) + i128(by), 0), i128(@base.size - 1)))
+  if next != item { @layout = @layout_of([:held(next, pixel)]) }
+  @item = next
+}
+
+fn Expected.apply(edit self, edit tracker: Tracker, event: Event) {
+  match event {
+    :jump(percent) => @move_to(edit tracker, (@layout.length - 1) * percent / 100)
+    :shift(by) => @move_to(edit tracker, (@pixel else 0) + by)
+    :step(by) => @step(edit tracker, by)
+    :spin(by) => @step(edit tracker, by)
+    :lock => {
+      tracker.lock()
+      @is_locked = true
+    }
+    :unlock => {
+      tracker.unlock()
+      @is_locked = false
+    }
+    :leave => {
+      tracker.leave()
+      self = Expected { ..self, layout: @layout_of([]), pixel: none, item: none, is_locked: false }
+    }
+  }
+
+  expect tracker.current() == @item and tracker.layout.slots == @layout.slots
+  expect_tiling(tracker.layout, @base.size, @strip.resting.length)
+  if @item is some(item) and @layout.length >= 3 { _ = own_slot(tracker.layout, item) }
+}
+
+test "a tracker follows its rules through any events" (
+  first: BaseSize,
+  rest: List<BaseSize>,
+  length: Length,
+  detail_sizes: List<Length>,
+  places: List<Place>,
+  zoom: Setting,
+  reach: Setting,
+  context: Percent,
+  events: List<Event>,
+  stays_locked: Bool,
+) {
+  base = base_sizes(first, rest)
+  strip = Strip.new(base, length, detail_sizes.map(size => Int(size)))
+  others = places.first_items(2).map(place => focus_at(place, base, length))
+  lens = Lens {
+    scale: F64(zoom) / 10.0 * F64(length) / F64(base.sum()),
+    radius: F64(reach),
+    min_context: F64(context) / 100.0,
+  }
+
+  var tracker = Tracker.new(strip, lens, others)
+  layout = strip.magnify(others, lens)
+  var expected = Expected { strip, base, top_detail: detail_sizes.size, lens, others, layout }
+  for event in events {
+    if stays_locked { expected.apply(edit tracker, :lock) }
+    expected.apply(edit tracker, event)
+  }
+
+  helpers.expect_mappings(tracker.layout, base)
+}
