@@ -131,21 +131,8 @@ pub fn Strip.magnify(self, foci: [Focus], lens: Lens) -> Layout fails FocusOutsi
   claim terminates
   claim succeeds == foci.all(focus => @is_inside(focus))
   claim if fails FocusOutside { index } { foci.find_where(focus => not @is_inside(focus)) == index }
-  claim if succeeds {
-    result.length == @resting.length
-      and result.item_count == @resting.item_count
-      and result.base_total == @resting.base_total
-      and layout.has_details(result.slots, @detail_sizes)
-      and layout.follows_edges(result.slots, @edges)
-  }
-
-  claim if succeeds and @resting.length > 1 and @first_pin(foci) is some(pin) {
-    if @item_under(pin.pixel) == pin.item { layout.keeps_pin(result.slots, pin.item, pin.pixel) }
-  }
-
-  claim if succeeds and @first_pin(foci) is some(pin) and @has_room_for(pin.item) {
-    layout.is_alone(result.slots, pin.item)
-  }
+  claim if succeeds { @is_shown_by(result) }
+  claim if succeeds and @first_pin(foci) is some(pin) { @honors(result, pin, may_give_way: true) }
 
   // A lens that magnifies nothing changes nothing, unless the pinned item has to leave a bundle.
   claim if succeeds and @is_unmagnified_by(lens) and not @pins_bundled_item(foci) {
@@ -156,6 +143,8 @@ pub fn Strip.magnify(self, foci: [Focus], lens: Lens) -> Layout fails FocusOutsi
 }
 
 fn Strip.lay_out(self, foci: [Focus], lens: Lens, may_give_way: Bool) -> Layout fails FocusOutside {
+  claim if succeeds and @first_pin(foci) is some(pin) { @honors(result, pin, may_give_way) }
+
   centers = @centers_of(foci)
   if @first_pin(foci) is some(pin) and @has_room_for(pin.item) {
     return @magnify_pinned(pin, centers, lens, may_give_way)
@@ -370,6 +359,23 @@ spec fn Strip.is_inside(self, focus: Focus) -> Bool {
     :item(item) => 0 <= item < @resting.item_count
     :position(position) => 0.0 <= position <= F64(@resting.base_total)
   }
+}
+
+spec fn Strip.is_shown_by(self, drawn: Layout) -> Bool {
+  drawn.length == @resting.length
+    and drawn.item_count == @resting.item_count
+    and drawn.base_total == @resting.base_total
+    and layout.has_details(drawn.slots, @detail_sizes)
+    and layout.follows_edges(drawn.slots, @edges)
+}
+
+// Given room, the item is alone. It's over its pixel too, if it's a pointer's or can't give way.
+spec fn Strip.honors(self, drawn: Layout, pin: Pin, may_give_way: Bool) -> Bool {
+  is_fixed = @item_under(pin.pixel) == pin.item
+    or (not may_give_way and pin.fits(@resting.item_count, @resting.length))
+  if not @has_room_for(pin.item) { return true }
+  layout.is_alone(drawn.slots, pin.item)
+    and (not is_fixed or layout.keeps_pin(drawn.slots, pin.item, pin.pixel))
 }
 
 spec fn Strip.is_unmagnified_by(self, lens: Lens) -> Bool {

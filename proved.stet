@@ -60,6 +60,26 @@ pub proof fn pointer_keeps_its_item(strip: Strip, pixel: Int, lens: Lens) {
   }
 }
 
+pub proof fn held_item_is_alone(strip: Strip, foci: [Focus], item: Int, pixel: Int, lens: Lens) {
+  require foci.first() == Focus.held(item, pixel)
+  require strip.resting.length >= 3
+    or (strip.resting.length == 2 and (item == 0 or item == strip.resting.item_count - 1))
+
+  claim if strip.magnify(foci, lens) returns layout { layout.slot_of(item)?.count == 1 }
+}
+
+// magnify's own claim finds the first pointer with the same code that magnify does.
+pub proof fn first_pointer_stays_put(strip: Strip, foci: [Focus], at: Int, pixel: Int, lens: Lens) {
+  require 0 <= at < foci.size, foci[at] == :pointer(pixel), strip.resting.length > 1
+  require foci[..at].all(focus => focus is :item(_) | :position(_))
+
+  claim if strip.magnify(foci, lens) returns layout {
+    layout.slot_at(pixel) is some(slot)
+      and strip.item_under(pixel) == slot.first
+      and slot.count == 1
+  }
+}
+
 // A pointer that moves forward never picks an earlier item, and only picks the same one in a slot
 // that has fewer items than pixels.
 pub proof fn pointer_moves_through_the_items(strip: Strip, earlier: Int, later: Int) {

@@ -18,13 +18,26 @@ pub type Tracker {
   is_locked: Bool = false,
   pub readonly layout: Layout,
 }
-  claim @layout.length == @strip.resting.length and @layout.item_count == @strip.resting.item_count
+  claim @strip.is_shown_by(@layout)
   claim @others.all(focus => @strip.is_inside(focus))
   claim if @pointer is some(pin) { @strip.is_inside(:held(pin.item, pin.pixel)) }
+  // With three or more pixels, the current item is always drawn alone.
+  claim if @pointer is some(pin) and @layout.length >= 3 {
+    layout.is_alone(@layout.slots, pin.item)
+  }
+  // No event changes what it was made from.
+  claim every pub method {
+    identical((@strip, @lens, @others), old (@strip, @lens, @others))
+  }
 
 // The other foci come after the tracker's own. Until it's moved, it lays out only those.
 pub fn Tracker.new(take strip: Strip, take lens: Lens, others: [Focus] = []) -> Tracker
     fails FocusOutside {
+  claim succeeds == others.all(focus => strip.is_inside(focus))
+  claim if succeeds {
+    identical(result.strip, strip) and result.current() is none and not result.is_locked
+  }
+
   idle = strip.magnify(others, lens)
   Tracker { strip, lens, others, layout: idle }
 }
@@ -35,6 +48,19 @@ pub fn Tracker.current(self) -> Int? { @pointer?.item }
 // Unlocked, this is a pointer at that pixel. Locked, it picks the item that's now drawn there.
 // Moving to the pointer's own pixel changes nothing, so a sideways twitch loses no steps.
 pub fn Tracker.move_to(edit self, pixel: Int) fails PixelOutside {
+  spec is_new_pixel = (old @pointer)?.pixel != pixel
+
+  claim succeeds == (0 <= pixel < @layout.length)
+  claim if fails or not is_new_pixel { identical(self, old self) }
+  claim if succeeds { @pointer?.pixel == pixel and @is_locked == old @is_locked }
+
+  // The item that it moves onto is under the pointer both before and afterwards.
+  claim if succeeds and is_new_pixel {
+    @current() is some(item)
+      and draws_at(if @is_locked { old @layout } else { @strip.resting }, item, pixel)
+      and draws_at(@layout, item, pixel)
+  }
+
   if @pointer?.pixel == pixel { return }
 
   picked = if @is_locked { layout.item_under(@layout, pixel) } else { @strip.item_under(pixel) }
@@ -58,6 +84,14 @@ fn Tracker.needs_lens(self, item: Int) -> Bool {
 
 // Changes the current item by that many, stopping at the ends, and holds it at the pointer's pixel.
 pub fn Tracker.step(edit self, by: Int) {
+  claim match (old self).current() {
+    some(from) => @current() is some(to) and to == max(0, min(from + by, @layout.item_count - 1))
+    none => @current() is none
+  }
+
+  claim if @current() == (old self).current() { identical(self, old self) }
+  claim @pointer?.pixel == (old @pointer)?.pixel and @is_locked == old @is_locked
+
   Pin { item, pixel } = @pointer else return
   next = item + by.clamp(-item, @strip.resting.item_count - 1 - item)
   if next == item { return }
@@ -78,6 +112,12 @@ pub fn Tracker.leave(edit self) {
 
 fn Tracker.layout_with(self, own: [Focus], may_give_way: Bool = true) -> Layout {
   proved require own.all(focus => @strip.is_inside(focus))
+  claim @strip.is_shown_by(result)
+  claim if @strip.first_pin(own) is some(pin) { @strip.honors(result, pin, may_give_way) }
 
   @strip.lay_out(own + @others, @lens, may_give_way) catch _ { never }
+}
+
+spec fn draws_at(drawn: Layout, item: Int, pixel: Int) -> Bool {
+  drawn.slot_at(pixel) is some(slot) and slot.has_item(item)
 }
