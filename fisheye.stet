@@ -142,6 +142,7 @@ pub fn Strip.magnify(self, foci: [Focus], lens: Lens) -> Layout fails FocusOutsi
   @lay_out(foci, lens, may_give_way: true)
 }
 
+// A held item's pixel may give way, except in a tracker's locked move.
 fn Strip.lay_out(self, foci: [Focus], lens: Lens, may_give_way: Bool) -> Layout fails FocusOutside {
   claim if succeeds and @first_pin(foci) is some(pin) { @honors(result, pin, may_give_way) }
 
@@ -168,8 +169,6 @@ fn Strip.centers_of(self, foci: [Focus]) -> List<F64> fails FocusOutside {
   pinned = find_pinned(foci)
   var centers = List<F64>()
   for index, focus in foci {
-    invariant foci[..index].all(earlier => @is_inside(earlier))
-
     centers.push(@center_of(focus, index == pinned) else fail FocusOutside { index })
   }
 
@@ -218,7 +217,7 @@ fn Strip.magnify_pinned(self, pin: Pin, centers: [F64], lens: Lens, may_give_way
 data Anchor { pin: Pin, before: Side, after: Side }
 
 // Some original positions, which have `gained` more pixels than at rest, or fewer if that's
-// negative.
+// negative. It's empty beyond a held item at an end, where no other item's edge depends on it.
 data Side { original: Span, gained: F64 }
 
 // Each side of an anchor is magnified in its own pixels.
@@ -300,7 +299,8 @@ fn Strip.pointer_at(self, pixel: Int) -> Pointer? {
 // range as it is along the strip, so that near an end the item grows toward the side with room.
 fn Strip.along(self, pixel: Int) -> F64 { (F64(pixel) + 0.5) / F64(@resting.length) }
 
-// Returns the original position of a focus, or none if it's outside the strip.
+// Returns the original position of a focus, or none if it's outside the strip. A held focus is at
+// its item's center, unless it stays put where a pointer would pick that item.
 fn Strip.center_of(self, focus: Focus, is_pinned: Bool) -> F64? {
   claim (result is not none) == @is_inside(focus)
 
