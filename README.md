@@ -28,7 +28,39 @@ row 50084: 18 pixels from 310
 row 50085: 13 pixels from 328
 ```
 
-demo/main.stet draws a table and an icon bar. To see them, run `stet build demo/main.stet -o tmp/demo && tmp/demo > tmp/demo.svg`.
+A pointer alone can only reach 600 of those rows. A tracker lets the user point roughly, and then lock the lens or turn the wheel to land on the exact one:
+
+```stet
+import my/fisheye { Lens, Strip, Tracker }
+
+fn show(tracker: Tracker) {
+  if tracker.current() is some(row) and tracker.layout.slot_of(row) is some(slot) {
+    Console.print("row {row}: {slot.size} pixels from {slot.start}")
+  }
+}
+
+fn main() {
+  strip = Strip.new(List.filled(100_000, 20), 600, detail_sizes: [4, 12])
+  var tracker = Tracker.new(strip, Lens { scale: 1.0, radius: 100.0 })
+  tracker.move_to(300)
+  show(tracker)
+
+  // Unlocked, this move would jump to row 55083.
+  tracker.lock()
+  tracker.move_to(330)
+  show(tracker)
+
+  tracker.step(1)
+  show(tracker)
+}
+```
+```text
+row 50083: 19 pixels from 291
+row 50085: 13 pixels from 328
+row 50086: 19 pixels from 320
+```
+
+demo/main.stet draws a table, an icon bar and a tracker's events. To see them, run `stet build demo/main.stet -o tmp/demo && tmp/demo > tmp/demo.svg`.
 
 ## What you give
 **`Strip.new(base_sizes, length, detail_sizes)`** takes whole numbers. It fails if there are no items, if a base size or the length is below 1, or if the length or the sizes' total is above 2^53. Make a new strip when the items or the length change.
@@ -39,9 +71,12 @@ An *original* position is in the units of the base sizes, from 0 to their total.
 
 | Focus | Where it is |
 |-|-|
-| `:pointer(pixel)` | On the item that `strip.resting` draws at that pixel. `strip.item_under(pixel)` says which. The first pointer's item stays under it. |
-| `:item(index)` | At an item's center, as for a selected row. Use it to step through rows that share a pixel. |
+| `:pointer(pixel)` | On the item that `strip.resting` draws at that pixel. `strip.item_under(pixel)` says which. That item stays under it. |
+| `:held(index, pixel)` | On that item, which is drawn alone over that pixel. |
+| `:item(index)` | At an item's center, as for a selected row. |
 | `:position(original)` | At an original position, as for a playhead. |
+
+Only the first pointer or held focus stays put. A later one just puts a lens on its item.
 
 | Lens field | What it means |
 |-|-|
@@ -51,6 +86,27 @@ An *original* position is in the units of the base sizes, from 0 to their total.
 | `min_context` | Distant items keep at least this fraction of their resting size, 0.25 by default. If the lens needs more room than that leaves, its radius narrows. |
 
 `scale` and `radius` have to be finite and above 0, and `min_context` from 0 to 1. Making a Lens with any other value panics, so check one that comes from outside with `Positive.of` or `Fraction.of`.
+
+## Holding an item
+Holding the item that a pointer picks at that pixel gives exactly that pointer's layout. Any other held item has the size that `:item` would give it, before rounding, and grows toward the side with room. Its pixel gives way, as little as it can, where the items on one side:
+- would get no pixel,
+- would get less than `min_context`, or
+- could only fill that side by exceeding both the lens's scale and the resting scale.
+
+The last two are judged before rounding, and mean that a lens that magnifies nothing leaves the item where it rests. If the length has no pixel for the item and for each side that has items, it's an ordinary focus on its item.
+
+## Tracking a pointer
+**`Tracker.new(strip, lens, others)`** follows one user's pointer. Any other foci come after its own, and it fails if one is outside the strip. It keeps the strip, or a copy if you go on using yours. After each event, draw `tracker.layout`. `tracker.current()` is the current item, if any. It starts unlocked, with no pointer and no current item, and lays out only the other foci.
+
+| Event | What it does |
+|-|-|
+| `move_to(pixel)`, unlocked | Gives the layout and the item of `:pointer(pixel)`. |
+| `move_to(pixel)`, locked | The item that's now drawn there becomes current, picked from a bundle as a pointer would. If it's alone, and was current already or has the strip's highest detail level, the layout doesn't change. Otherwise it's held at that pixel, which never gives way. |
+| `step(by)` | Changes the current item by that many, stopping at the ends, and holds it at the pointer's pixel. Giving way doesn't move the pointer. With no current item, or no change of item, nothing changes. |
+| `lock()`, `unlock()` | Change nothing that's drawn, and may be repeated. |
+| `leave()` | Returns it to how it started. |
+
+A move to the pixel that the pointer is already on changes nothing. A move outside the strip fails with `PixelOutside`, and changes nothing.
 
 ## What you get
 A layout's `slots` are in order, and each shows one item or one bundle.
@@ -64,9 +120,11 @@ A layout's `slots` are in order, and each shows one item or one bundle.
 
 `layout.slot_of(item)` and `layout.slot_at(pixel)` find a slot. `layout.to_magnified(original)` and `layout.to_original(magnified)` map positions, as F64s. All four return none outside the strip.
 
-`Strip.new` visits every item, and `magnify` only searches for each slot's edge. With ten million rows in 2,000 pixels, they took about 0.1 s and 4 ms (test/large.stet).
+`Strip.new` visits every item, and `magnify` and a tracker's events only search for each slot's edge. With ten million rows in 2,000 pixels, making the strip took about 0.1 s, a pointer 4 ms, and a step or a locked move 2 ms (test/large.stet).
 
 ## How precise it is
+The rules on bundling and mappings hold to this precision.
+
 A strip at rest is worked out exactly. How far a lens moves each edge is worked out in F64s, to about 15 digits. So a lens that moves items by many billions of pixels may bundle some that have only just a pixel, and near 2^53, some that have a few.
 
 A position is an F64 too, so beyond 2^52 a focus or a mapping's answer is rounded to a whole number.
@@ -75,10 +133,11 @@ A position is an F64 too, so beyond 2^52 a focus or a mapping's answer is rounde
 For every strip, lens and list of foci:
 - The slots' sizes add up to exactly the length, with no gap or overlap, and each is at least a pixel.
 - Items keep their order, and every item is in exactly one slot.
-- The item under the first pointer is one that the resting layout draws there, and it's still there after magnifying. It's alone, unless the whole strip is one pixel.
+- The item under the first pointer, if no held focus comes before it, is one that the resting layout draws there, and it's still there after magnifying. It's alone, unless the whole strip is one pixel.
+- A held item that stays put is alone, if the length has a pixel for it and for each side that has items. Where it's drawn, and how its pixel gives way, is only tested.
 - A pointer further along never picks an earlier item, and the two pixels of a two-pixel bundle pick different ones. That each is the middle one of its share is only tested.
 - At rest, any two neighbors in a bundle add up to less than two pixels, so one of them is below a pixel. Under a lens, that's only tested.
-- A lens that magnifies nothing gives the resting slots, unless the first pointer is on a bundle.
+- A lens that magnifies nothing gives the resting slots, unless the item that stays put is bundled at rest.
 - Each slot's `base_start` and `base_size`, and the layout's `base_total`, are the sums of the base sizes that you gave.
 - The mappings return none just for a position outside the strip. They take each slot's start in one kind of position exactly to its start in the other, keep a position within its slot (ends included), and never reverse two positions. That they stretch a slot evenly, and undo each other, is only tested.
 - Detail levels are as the table above says.
@@ -87,19 +146,28 @@ For every strip, lens and list of foci:
 - `Falloff.of_heights` accepts just the lists of two or more heights that start finite and above 0, and never rise or go negative.
 - None of the package's functions panics, short of running out of memory, or a panic in a function that you give `of_curve`.
 
-proved.stet states the main ones through the public calls. No proof says how large anything is drawn, at rest or under a lens.
+For a tracker, after any events:
+- The sizes add up to the length, and items keep their order, each in exactly one slot. What's proved of details, lookups and mappings holds too.
+- With three or more pixels, the current item is drawn alone.
+- A locked move to a new pixel makes current an item that was drawn there, and it's still drawn there afterwards.
+- A step changes the current item by just that many, stopping at the ends, and leaves the pointer's pixel alone. So steps of one reach every item in order.
+- A move fails just outside the strip. A refused move, a move to the pointer's own pixel and a step that changes no item all change nothing.
+
+tracker.stet states those, and proved.stet states the main ones of the rest through the public calls. No proof says how large anything is drawn, at rest or under a lens.
 
 ## What's checked at run time
 The ranges of a Lens's numbers are checked where you make it.
 
 ## What's only tested
-How large each item comes out, and which are bundled under a lens, is compared with a slow, plain version (tests/model.tests). That covers the built-in falloffs, a user's own, and dozens of foci in any order:
+How large each item comes out, and which are bundled under a lens, is compared with a slow, plain version (tests/model.tests). That covers the built-in falloffs, a user's own, held foci, and dozens of foci in any order:
 - Each slot's edges are within a pixel of their exact places.
 - Of any two neighbors in a bundle, one would be below a pixel, and both would be below two. Beside the pointer, that's after its item has taken a whole pixel. A bundle is one or two pixels wide.
 - The mappings stretch each slot evenly, reach the end of the strip, and undo each other to within rounding.
 
 The first two allow the plain version to be out by 0.02 pixels. tests/limits.tests repeats all three with totals and lengths up to 2^53. There the allowance grows with the length and the lens, to about 90 pixels at the limit, so small items on the longest strips also have exact examples.
 
-tests/context.tests checks, without the plain version, that distant items aren't bundled while `min_context` leaves them a pixel.
+tests/context.tests checks, without the plain version, that distant items aren't bundled while `min_context` leaves them a pixel. tests/held.tests checks, also without it, that a held item is never too large, that it's over any pixel that suits both sides, and that holding a pointer's item gives its layout.
+
+Which layout a tracker shows after each event, which item it picks from a bundle, and what locking and leaving do, are compared with a plain reading of the rules (tests/events.tests).
 
 The areas under the falloff curves are only tested too, and so is which curves `of_curve` accepts.
