@@ -60,8 +60,16 @@ pub proof fn pointer_keeps_its_item(strip: Strip, pixel: Int, lens: Lens) {
   }
 }
 
-pub proof fn held_item_is_alone(strip: Strip, foci: [Focus], item: Int, pixel: Int, lens: Lens) {
-  require foci.first() == Focus.held(item, pixel)
+pub proof fn held_item_is_alone(
+  strip: Strip,
+  foci: [Focus],
+  at: Int,
+  item: Int,
+  pixel: Int,
+  lens: Lens,
+) {
+  require 0 <= at < foci.size, foci[at] == :held(item, pixel)
+  require foci[..at].all(focus => focus is :item(_) | :position(_))
   require strip.resting.length >= 3
     or (strip.resting.length == 2 and (item == 0 or item == strip.resting.item_count - 1))
 
