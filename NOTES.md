@@ -1,9 +1,8 @@
 # Notes
 
 ## Open questions about the spec
-- **How large would the lens make a held item?** We take the size that it has, before rounding, with an ordinary focus on it. That's less than its base size times the scale if it's wide for the radius, or the lens has narrowed. Stretching it that far would let the pixel give way less.
-- **Is a later held focus ever the same as a later pointer?** Holding a pointer's own item "always" gives that pointer's layout, but a later held focus is an ordinary focus on its item. We apply the first rule only to the one that stays put. So a later held focus is at its item's center, and a later pointer stays where in its item it points.
-- **If the first held focus has no room, does the next one stay put?** We say that none does. It can only matter in two pixels.
+- **When does replacing the foci need to move a tracker's own lens?** We say only when the current item was alone under the pointer and would no longer be, which rules 4, 8 and 9 forbid. It's then held at the pointer's pixel, as by a locked move, and the lens stays there through later lists. So a deselected row that's still alone under the pointer may shrink and lose detail.
+- **May a new list make a stepped item give way?** We say not if it's alone under the pointer, by rule 4, even where that leaves one side less than its least context. One that has already given way goes on doing so.
 
 ## Rules that must always hold
 1. The sizes add up to exactly the length that I gave, with no gap or overlap.
@@ -16,6 +15,8 @@
 8. While a tracker is locked, the item that I move onto is still under my pointer afterwards.
 9. From any pixel, steps of one reach every item in order, and with three or more pixels the current item is always drawn alone.
 10. Rules 1 to 3 hold after any of a tracker's events.
+11. Replacing a tracker's other foci never changes the current item, the pointer's pixel or the lock.
+12. A list of foci that a tracker refuses changes nothing.
 
 ## Other rules that a user would notice
 - Items whose centers fall in the same pixel form a bundle, which is drawn one or two pixels wide. A tiny item between two large ones gets a pixel of its own, at their cost.
@@ -24,13 +25,16 @@
 - `scale` holds at the focus itself, so an item that's wide for the radius comes out smaller than its base size times the scale.
 - In a bundle, a pointer picks by count. So among mixed sizes its item may not be the one that `to_original` gives for the pixel, and the largest may never be picked.
 - Only the first pointer or held focus stays put. So a second one's item can move from under it, and a selected row between the first and a near end may stay bundled.
+- If the first held focus has no room, no later one stays put. That can only matter in two pixels.
+- A later held focus is at its item's center, even if a pointer at its pixel would pick that item. A later pointer stays where in its item it points.
 - Each side of the first pointer or held focus is magnified in its own pixels. So near an end of the strip, the lens is narrower on that side, and a focus there may get little room.
 - The item that stays put always gets a whole pixel, at its neighbors' cost. So pointing at a bundle splits it, even when the lens magnifies nothing.
 - An item of a pixel or more is bundled only when it shares a pixel with a smaller neighbor, or loses part of one to the item that stays put. Pointing at the first of 0.1, 1.2, 1.2 and 0.5 pixels bundles the two large ones.
+- A held item has the size that an ordinary focus gives it, so it's less than its base size times the scale if it's wide for the radius, or the lens has narrowed. It isn't stretched to let its pixel give way less.
 - A held item's pixel is as far through it as that pixel is along the strip. Where a side can't allow that, the item slides over the pixel before the pixel gives way.
 - Where a locked move would have had to give way, the sides are squeezed or stretched instead. The first or last item then has to reach from its end of the strip to the pointer, even if that's larger than the lens would make it.
 - A strip's highest detail level is its number of detail sizes. So if it has none, a locked move onto any item that's alone leaves the layout as it is.
-- A tracker that's locked before its first move picks from the layout of the other foci.
+- A tracker that's locked before its first move picks from the layout of the other foci. It has no lens of its own until an event has to place one.
 - `min_context` holds before rounding to whole pixels. At 1, it leaves the lens no room, so that magnifies nothing.
 - `Falloff.of_curve` looks at its function at 257 evenly spaced distances, and joins them with straight lines. It takes a rise, or a dip below 0, of up to a trillionth of the first height for rounding, and levels it. `of_heights` takes its numbers as they are.
 - Detail sizes may come in any order, and one that's repeated counts twice.
