@@ -9,18 +9,23 @@ PixelOutside is Shown {
   fn text(self) -> Text { "pixel {@pixel} is outside the strip" }
 }
 
+// A tracker's own focus. That covers a pointer too, which is the same as holding the item it picks.
+data Hold { pin: Pin, may_give_way: Bool }
+
 // Give it each event, and then draw its layout.
 pub type Tracker {
   strip: Strip,
   lens: Lens,
   others: List<Focus>,
   pointer: Pin? = none,  // The current item, and the pointer's own pixel, which never gives way.
+  own: Hold? = none,     // Where its lens is. A locked move may take the pointer away from there.
   is_locked: Bool = false,
   pub readonly layout: Layout,
 }
   claim @strip.is_shown_by(@layout)
   claim @others.all(focus => @strip.is_inside(focus))
   claim if @pointer is some(pin) { @strip.is_inside(:held(pin.item, pin.pixel)) }
+  claim if @own?.pin is some(pin) { @strip.is_inside(:held(pin.item, pin.pixel)) }
   // With three or more pixels, the current item is always drawn alone.
   claim if @pointer is some(pin) and @layout.length >= 3 {
     layout.is_alone(@layout.slots, pin.item)
@@ -65,13 +70,11 @@ pub fn Tracker.move_to(edit self, pixel: Int) fails PixelOutside {
 
   picked = if @is_locked { layout.item_under(@layout, pixel) } else { @strip.item_under(pixel) }
   item = picked else fail PixelOutside { pixel }
-  if not @is_locked {
-    @layout = @layout_with([:pointer(pixel)])
-  } else if @needs_lens(item) {
-    @layout = @layout_with([:held(item, pixel)], may_give_way: false)
+  if not @is_locked or @needs_lens(item) {
+    @hold(Pin { item, pixel }, may_give_way: false)
+  } else {
+    @pointer = Pin { item, pixel }
   }
-
-  @pointer = Pin { item, pixel }
 }
 
 // Whether a locked move onto an item has to bring the lens to it.
@@ -96,8 +99,7 @@ pub fn Tracker.step(edit self, by: Int) {
   next = item + by.clamp(-item, @strip.resting.item_count - 1 - item)
   if next == item { return }
 
-  @layout = @layout_with([:held(next, pixel)])
-  @pointer = Pin { item: next, pixel }
+  @hold(Pin { item: next, pixel }, may_give_way: true)
 }
 
 pub fn Tracker.lock(edit self) { @is_locked = true }
@@ -105,17 +107,29 @@ pub fn Tracker.unlock(edit self) { @is_locked = false }
 
 // Returns it to how it started.
 pub fn Tracker.leave(edit self) {
-  @layout = @layout_with([])
+  @layout = @layout_with(none)
+  @own = none
   @pointer = none
   @is_locked = false
 }
 
-fn Tracker.layout_with(self, own: [Focus], may_give_way: Bool = true) -> Layout {
-  proved require own.all(focus => @strip.is_inside(focus))
-  claim @strip.is_shown_by(result)
-  claim if @strip.first_pin(own) is some(pin) { @strip.honors(result, pin, may_give_way) }
+// Makes an item current, and brings the lens to it.
+fn Tracker.hold(edit self, pin: Pin, may_give_way: Bool) {
+  proved require @strip.is_inside(:held(pin.item, pin.pixel))
 
-  @strip.lay_out(own + @others, @lens, may_give_way) catch _ { never }
+  own = Hold { pin, may_give_way }
+  @layout = @layout_with(own)
+  @own = own
+  @pointer = pin
+}
+
+fn Tracker.layout_with(self, own: Hold?) -> Layout {
+  proved require if own?.pin is some(pin) { @strip.is_inside(:held(pin.item, pin.pixel)) }
+  claim @strip.is_shown_by(result)
+  claim if own is some(hold) { @strip.honors(result, hold.pin, hold.may_give_way) }
+
+  Hold { pin, may_give_way } = own else return (@strip.magnify(@others, @lens) catch _ { never })
+  @strip.lay_out([:held(pin.item, pin.pixel)] + @others, @lens, may_give_way) catch _ { never }
 }
 
 spec fn draws_at(drawn: Layout, item: Int, pixel: Int) -> Bool {
