@@ -2,7 +2,7 @@
 
 ## Open questions about the spec
 - **When does replacing the foci need to move a tracker's own lens?** We say only when the current item was alone under the pointer and would no longer be, which rules 4, 8 and 9 forbid. It's then held at the pointer's pixel, as by a locked move, and the lens stays there through later lists. So a deselected row that's still alone under the pointer may shrink and lose detail.
-- **May a new list make a stepped item give way?** We say not if it's alone under the pointer, by rule 4, even where that leaves one side less than its least context. One that has already given way goes on doing so.
+- **May a new list make a stepped item give way?** We say not if it's alone under the pointer, by rule 4, even where that stretches one side beyond the lens's scale. One that has already given way goes on doing so.
 
 ## Rules that must always hold
 1. The sizes add up to exactly the length that I gave, with no gap or overlap.

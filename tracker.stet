@@ -30,10 +30,9 @@ pub type Tracker {
   claim if @pointer is some(pin) and @layout.length >= 3 {
     layout.is_alone(@layout.slots, pin.item)
   }
-  // No event changes what it was made from.
-  claim every pub method {
-    identical((@strip, @lens, @others), old (@strip, @lens, @others))
-  }
+  // No event changes its strip or its lens, and only one changes its other foci.
+  claim every pub method { identical((@strip, @lens), old (@strip, @lens)) }
+  claim every pub method except [replace_others] { identical(@others, old @others) }
 
 // The other foci come after the tracker's own. Until it's moved, it lays out only those.
 pub fn Tracker.new(take strip: Strip, take lens: Lens, others: [Focus] = []) -> Tracker
@@ -105,7 +104,28 @@ pub fn Tracker.step(edit self, by: Int) {
 pub fn Tracker.lock(edit self) { @is_locked = true }
 pub fn Tracker.unlock(edit self) { @is_locked = false }
 
-// Returns it to how it started.
+// Replaces the other foci, as when the selection changes. The tracker's own lens stays where it is,
+// unless that would take the current item from under the pointer, or bundle it.
+pub fn Tracker.replace_others(edit self, others: [Focus]) fails FocusOutside {
+  if others == @others { return }
+
+  // They're checked without the tracker's own focus, so that a failure has the caller's index.
+  _ = @strip.centers_of(others)
+  @others = others
+
+  next = @layout_with(@own)
+  if @pointer is some(pin) and is_alone_at(@layout, pin) and not is_alone_at(next, pin) {
+    @hold(pin, may_give_way: false)
+  } else {
+    @layout = next
+  }
+}
+
+fn is_alone_at(drawn: Layout, pin: Pin) -> Bool {
+  drawn.slot_at(pin.pixel) is some(slot) and slot.first == pin.item and not slot.is_bundle()
+}
+
+// Drops the pointer, the current item and the lock, and lays out only the latest other foci.
 pub fn Tracker.leave(edit self) {
   @layout = @layout_with(none)
   @own = none

@@ -2,17 +2,17 @@ import fisheye { Focus, FocusOutside, Lens, PixelOutside, Strip, Tracker }
 import ./helpers { BaseSize, Length, base_sizes, counts, long_table, own_slot, reading_lens }
 import ./model { Percent }
 
-fn moved_to(pixel: Int) -> Tracker {
+pub fn moved_to(pixel: Int) -> Tracker {
   var tracker = Tracker.new(long_table(), reading_lens())
   tracker.move_to(pixel)
   tracker
 }
 
-fn expect_layout_of(tracker: Tracker, foci: [Focus]) {
+pub fn expect_layout_of(tracker: Tracker, foci: [Focus]) {
   expect tracker.layout.slots == long_table().magnify(foci, reading_lens()).slots
 }
 
-fn expect_readable(tracker: Tracker, row: Int, pixel: Int) {
+pub fn expect_readable(tracker: Tracker, row: Int, pixel: Int) {
   slot = own_slot(tracker.layout, row)
   expect tracker.current() == row and slot.has_pixel(pixel) and slot.detail == 2
 }
