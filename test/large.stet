@@ -45,6 +45,24 @@ fn check_tracker(strip: Strip, lens: Lens) {
   })
 }
 
+fn check_selecting(strip: Strip, lens: Lens) {
+  var tracker = Tracker.new(strip, lens)
+  tracker.move_to(length / 2)
+  tracker.step(17)
+  row = tracker.current()
+  timed("one selection", 200, turn => {
+    tracker.replace_others([:item(turn * 7919)])
+    check_current(tracker, length / 2)
+  })
+
+  every_row: List<Focus> = List.filled_by(rows, at => :item(at))
+  timed("selecting every row", 1, _ => tracker.replace_others(every_row))
+  check_tiling(tracker.layout, length)
+  if tracker.current() != row or tracker.layout.slot_at(length / 2)?.first != row {
+    panic("selecting lost the current row")
+  }
+}
+
 fn check_current(tracker: Tracker, pixel: Int) {
   check_tiling(tracker.layout, length)
   slot = tracker.layout.slot_at(pixel) else panic("the pixel is inside the strip")
@@ -67,6 +85,7 @@ fn main() {
   })
 
   check_tracker(strip, lens)
+  check_selecting(strip, lens)
 
   for count in [100, 100_000] {
     foci: List<Focus> = List.filled_by(count, at => :item(at * 7919 % rows))

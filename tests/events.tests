@@ -1,12 +1,22 @@
 // Gives a tracker any events, and checks each one against a plain reading of its rules.
-import fisheye { Focus, Layout, Lens, PixelOutside, Strip, Tracker }
+import fisheye { Focus, FocusOutside, Layout, Lens, PixelOutside, Strip, Tracker }
 import ./helpers { BaseSize, Length, base_sizes, expect_tiling, own_slot, plain_item_under }
 import ./model { Percent, Place, Setting, focus_at }
 
 type Few = Int where -3 <= it <= 3
 
 // A jump goes to part of the way along the strip, and a shift moves by a few pixels.
-type Event = jump(Percent) | shift(Few) | step(Few) | spin(Int) | lock | unlock | leave
+type Event =
+  | jump(Percent)
+  | shift(Few)
+  | step(Few)
+  | spin(Int)
+  | lock
+  | unlock
+  | leave
+  | replace(List<Place>)
+  | select_near(Few)  // Adds a focus near the current item, which may be outside the strip.
+  | repeat_foci
 
 data Expected {
   strip: Strip,
@@ -18,6 +28,8 @@ data Expected {
   pixel: Int? = none,
   item: Int? = none,
   is_locked: Bool = false,
+  own: List<Focus> = [],
+  is_firm: Bool = false,  // Whether its own focus is a held one that never gives way.
 }
 
 fn Expected.layout_of(self, own: [Focus]) -> Layout { @strip.magnify(own + @others, @lens) }
@@ -34,17 +46,28 @@ fn Expected.move_to(edit self, edit tracker: Tracker, pixel: Int) {
   item = plain_item_under(if @is_locked { @layout } else { @strip.resting }, pixel)
   slot = @layout.slot_of(item) else panic("it's an item")
   if not @is_locked {
-    @layout = @layout_of([:pointer(pixel)])
+    @focus_on(:pointer(pixel))
   } else if not (slot.count == 1 and (@item == item or slot.detail == @top_detail)) {
-    @layout = @layout_of([:held(item, pixel)])
-    if not @layout.slots.any(each => each.has_item(item) and each.has_pixel(pixel)) {
-      @expect_held_firmly(tracker.layout, item, pixel)
-      @layout = tracker.layout
-    }
+    @hold_firmly(tracker, item, pixel)
   }
 
   @pixel = pixel
   @item = item
+}
+
+fn Expected.focus_on(edit self, focus: Focus) {
+  @own = [focus]
+  @is_firm = false
+  @layout = @layout_of(@own)
+}
+
+fn Expected.hold_firmly(edit self, tracker: Tracker, item: Int, pixel: Int) {
+  @focus_on(:held(item, pixel))
+  @is_firm = true
+  if not @layout.slots.any(each => each.has_item(item) and each.has_pixel(pixel)) {
+    @expect_held_firmly(tracker.layout, item, pixel)
+    @layout = tracker.layout
+  }
 }
 
 // No list of foci gives this layout. An item at an end has to reach from there to its pixel.
@@ -62,8 +85,42 @@ fn Expected.step(edit self, edit tracker: Tracker, by: Int) {
   tracker.step(by)
   (some(item), some(pixel)) = (@item, @pixel) else return
   next = Int(min(max(i128(item) + i128(by), 0), i128(@base.size - 1)))
-  if next != item { @layout = @layout_of([:held(next, pixel)]) }
+  if next != item { @focus_on(:held(next, pixel)) }
   @item = next
+}
+
+fn is_alone_over(layout: Layout, item: Int, pixel: Int) -> Bool {
+  layout.slots.any(slot => slot.first == item and slot.count == 1 and slot.has_pixel(pixel))
+}
+
+fn Expected.replace_others(edit self, edit tracker: Tracker, others: [Focus]) {
+  before = @layout
+  tracker.replace_others(others)
+  @others = others
+  @layout = @layout_of(@own)
+  (some(item), some(pixel)) = (@item, @pixel) else return
+
+  if @is_firm and @own is [:held(held, at)] and not is_alone_over(@layout, held, at) {
+    // No list of foci shows the lens where it was, so only the tracker can say if it had to move.
+    if is_alone_over(tracker.layout, held, at) {
+      @hold_firmly(tracker, held, at)
+    } else {
+      @hold_firmly(tracker, item, pixel)
+    }
+  } else if is_alone_over(before, item, pixel) and not is_alone_over(@layout, item, pixel) {
+    @hold_firmly(tracker, item, pixel)
+  }
+
+  if is_alone_over(before, item, pixel) { expect is_alone_over(tracker.layout, item, pixel) }
+}
+
+fn Expected.select(edit self, edit tracker: Tracker, item: Int) {
+  others = @others + [Focus.item(item)]
+  if 0 <= item < @base.size {
+    @replace_others(edit tracker, others)
+  } else {
+    expect tracker.replace_others(others) fails FocusOutside { .. }
+  }
 }
 
 fn Expected.apply(edit self, edit tracker: Tracker, event: Event) {
@@ -82,8 +139,13 @@ fn Expected.apply(edit self, edit tracker: Tracker, event: Event) {
     }
     :leave => {
       tracker.leave()
-      self = Expected { ..self, layout: @layout_of([]), pixel: none, item: none, is_locked: false }
+      self = Expected { ..self, own: [], pixel: none, item: none, is_locked: false }
+      @layout = @layout_of([])
     }
+    :replace(places) =>
+      @replace_others(edit tracker, places.map(place => focus_at(place, @base, @layout.length)))
+    :select_near(by) => @select(edit tracker, (@item else 0) + by)
+    :repeat_foci => tracker.replace_others(@others)
   }
 
   expect tracker.current() == @item and tracker.layout.slots == @layout.slots
