@@ -26,6 +26,11 @@ pub type Tracker {
   claim @others.all(focus => @strip.is_inside(focus))
   claim if @pointer is some(pin) { @strip.is_inside(:held(pin.item, pin.pixel)) }
   claim if @own?.pin is some(pin) { @strip.is_inside(:held(pin.item, pin.pixel)) }
+  // The current item has the lens, or else it's alone under the pointer.
+  claim if @pointer is some(pin) {
+    (@own is some(own) and own.pin.item == pin.item)
+      or layout.keeps_pin(@layout.slots, pin.item, pin.pixel)
+  }
   // With three or more pixels, the current item is always drawn alone.
   claim if @pointer is some(pin) and @layout.length >= 3 {
     layout.is_alone(@layout.slots, pin.item)
@@ -107,6 +112,20 @@ pub fn Tracker.unlock(edit self) { @is_locked = false }
 // Replaces the other foci, as when the selection changes. The tracker's own lens stays where it is,
 // unless that would take the current item from under the pointer, or bundle it.
 pub fn Tracker.replace_others(edit self, others: [Focus]) fails FocusOutside {
+  claim succeeds == others.all(focus => @strip.is_inside(focus))
+  claim if fails FocusOutside { index } {
+    others.find_where(focus => not @strip.is_inside(focus)) == index
+  }
+
+  claim if fails or others == old @others { identical(self, old self) }
+  claim if succeeds { @others == others }
+  claim @pointer == old @pointer and @is_locked == old @is_locked
+
+  // A second click is on the same item as the first.
+  claim if @pointer is some(pin) and layout.keeps_pin((old @layout).slots, pin.item, pin.pixel) {
+    layout.keeps_pin(@layout.slots, pin.item, pin.pixel)
+  }
+
   if others == @others { return }
 
   // They're checked without the tracker's own focus, so that a failure has the caller's index.
