@@ -104,9 +104,14 @@ The last two are judged before rounding, and mean that a lens that magnifies not
 | `move_to(pixel)`, locked | The item that's now drawn there becomes current, picked from a bundle as a pointer would. If it's alone, and was current already or has the strip's highest detail level, the layout doesn't change. Otherwise it's held at that pixel, which never gives way. |
 | `step(by)` | Changes the current item by that many, stopping at the ends, and holds it at the pointer's pixel. Giving way doesn't move the pointer. With no current item, or no change of item, nothing changes. |
 | `lock()`, `unlock()` | Change nothing that's drawn, and may be repeated. |
-| `leave()` | Returns it to how it started. |
+| `replace_others(others)` | Replaces the other foci, as when rows are selected or deselected, and lays them out after its own. The current item, the pointer's pixel and the lock don't change. |
+| `leave()` | Drops the pointer, the current item and the lock, and lays out only the latest other foci. |
 
 A move to the pixel that the pointer is already on changes nothing. A move outside the strip fails with `PixelOutside`, and changes nothing.
+
+Giving `replace_others` the list that it already has changes nothing. A list with a focus outside the strip fails with `FocusOutside`, which names the first such by its place in your list, and changes nothing.
+
+New foci leave the tracker's own lens where it is, even if a locked move has taken the pointer elsewhere, though items may shift to make room for them. The one exception is a current item that was alone under the pointer and would no longer be, such as a distant row that you deselect. That item is held at the pointer's pixel, as by a locked move.
 
 ## What you get
 A layout's `slots` are in order, and each shows one item or one bundle.
@@ -120,7 +125,7 @@ A layout's `slots` are in order, and each shows one item or one bundle.
 
 `layout.slot_of(item)` and `layout.slot_at(pixel)` find a slot. `layout.to_magnified(original)` and `layout.to_original(magnified)` map positions, as F64s. All four return none outside the strip.
 
-`Strip.new` visits every item, and `magnify` and a tracker's events only search for each slot's edge. With ten million rows in 2,000 pixels, making the strip took about 0.1 s, a pointer 4 ms, and a step or a locked move 2 ms (test/large.stet).
+`Strip.new` visits every item, and `magnify` and a tracker's events only search for each slot's edge. With ten million rows in 2,000 pixels, making the strip took about 0.1 s, a pointer 4 ms, and a step, a locked move or selecting a row 2 ms (test/large.stet). The time also grows with the number of foci: 100,000 took 20 ms, and one on every row 10 s.
 
 ## How precise it is
 The rules on bundling and mappings hold to this precision.
@@ -152,6 +157,8 @@ For a tracker, after any events:
 - A locked move to a new pixel makes current an item that was drawn there, and it's still drawn there afterwards.
 - A step changes the current item by just that many, stopping at the ends, and leaves the pointer's pixel alone. So steps of one reach every item in order.
 - A move fails just outside the strip. A refused move, a move to the pointer's own pixel and a step that changes no item all change nothing.
+- Replacing the other foci never changes the current item, the pointer's pixel or the lock. If the current item was alone under the pointer, it still is.
+- A list is refused just if a focus is outside the strip, and the first such is named. A refused list, or the one that it already has, changes nothing. Otherwise it keeps the new list, which no other event changes.
 
 tracker.stet states those, and proved.stet states the main ones of the rest through the public calls. No proof says how large anything is drawn, at rest or under a lens.
 
@@ -168,6 +175,6 @@ The first two allow the plain version to be out by 0.02 pixels. tests/limits.tes
 
 tests/context.tests checks, without the plain version, that distant items aren't bundled while `min_context` leaves them a pixel. tests/held.tests checks, also without it, that a held item is never too large, that it's over any pixel that suits both sides, and that holding a pointer's item gives its layout.
 
-Which layout a tracker shows after each event, which item it picks from a bundle, and what locking and leaving do, are compared with a plain reading of the rules (tests/events.tests).
+Which layout a tracker shows after each event, whether new foci move its own lens, which item it picks from a bundle, and what locking and leaving do, are compared with a plain reading of the rules (tests/events.tests).
 
 The areas under the falloff curves are only tested too, and so is which curves `of_curve` accepts.
