@@ -135,17 +135,19 @@ A strip at rest is worked out exactly. How far a lens moves each edge is worked 
 A position is an F64 too, so beyond 2^52 a focus or a mapping's answer is rounded to a whole number.
 
 ## What's proved
+No proof says how large anything is drawn, at rest or under a lens. So an item that's "alone" below has a slot to itself, but that may be just one pixel.
+
 For every strip, lens and list of foci:
 - The slots' sizes add up to exactly the length, with no gap or overlap, and each is at least a pixel.
 - Items keep their order, and every item is in exactly one slot.
-- The item under the first pointer, if no held focus comes before it, is one that the resting layout draws there, and it's still there after magnifying. It's alone, unless the whole strip is one pixel.
-- A held item that stays put is alone, if the length has a pixel for it and for each side that has items. Where it's drawn, and how its pixel gives way, is only tested.
-- A pointer further along never picks an earlier item, and the two pixels of a two-pixel bundle pick different ones. That each is the middle one of its share is only tested.
+- If a pointer comes before any other pointer or held focus, its item is one that the resting layout draws at its pixel, and is still there after magnifying. It's alone, unless the whole strip is one pixel.
+- If a held focus comes first instead, its item is alone, provided that the length has a pixel for it and for each side that has items. Where it's drawn, and how its pixel gives way, is only tested.
+- A pointer further along never picks an earlier item, and the two pixels of a two-pixel bundle pick different ones. Just which item of a bundle it picks is only tested.
 - At rest, any two neighbors in a bundle add up to less than two pixels, so one of them is below a pixel. Under a lens, that's only tested.
-- A lens that magnifies nothing gives the resting slots, unless the item that stays put is bundled at rest.
+- A lens that magnifies nothing gives the resting slots, unless the item of the first pointer or held focus is bundled at rest.
 - Each slot's `base_start` and `base_size`, and the layout's `base_total`, are the sums of the base sizes that you gave.
 - The mappings return none just for a position outside the strip. They take each slot's start in one kind of position exactly to its start in the other, keep a position within its slot (ends included), and never reverse two positions. That they stretch a slot evenly, and undo each other, is only tested.
-- Detail levels are as the table above says.
+- An item's detail level is the number of detail sizes that it reaches, and a bundle's is 0.
 - `slot_of` and `slot_at` find the right slot for every item and pixel.
 - `Strip.new` and `magnify` always end, and fail just for the reasons given above. `magnify` names the first focus that's outside.
 - `Falloff.of_heights` accepts just the lists of two or more heights that start finite and above 0, and never rise or go negative.
@@ -154,13 +156,14 @@ For every strip, lens and list of foci:
 For a tracker, after any events:
 - The sizes add up to the length, and items keep their order, each in exactly one slot. What's proved of details, lookups and mappings holds too.
 - With three or more pixels, the current item is drawn alone.
-- A locked move to a new pixel makes current an item that was drawn there, and it's still drawn there afterwards.
-- A step changes the current item by just that many, stopping at the ends, and leaves the pointer's pixel alone. So steps of one reach every item in order.
+- After a move to a new pixel, the current item is drawn there. If the tracker is locked, that item was drawn there before the move too. If not, it's one that the resting layout draws there.
+- A step changes the current item by just that many, stopping at the ends, and leaves the pointer's pixel alone. So steps of one reach every item in order. That the item comes to the pointer is only tested.
 - A move fails just outside the strip. A refused move, a move to the pointer's own pixel and a step that changes no item all change nothing.
 - Replacing the other foci never changes the current item, the pointer's pixel or the lock. If the current item was alone under the pointer, it still is.
-- A list is refused just if a focus is outside the strip, and the first such is named. A refused list, or the one that it already has, changes nothing. Otherwise it keeps the new list, which no other event changes.
+- `replace_others` refuses a list just if a focus is outside the strip, and names the first such. A refused list, or the one that the tracker already has, changes nothing.
+- If `replace_others` accepts a list, the tracker keeps it, and no other event changes it. That the layout shows those foci, and that the tracker's own lens stays where it is, is only tested.
 
-tracker.stet states those, and proved.stet states the main ones of the rest through the public calls. No proof says how large anything is drawn, at rest or under a lens.
+tracker.stet states the tracker's rules, and proved.stet states the main ones of the rest through the public calls.
 
 ## What's checked at run time
 The ranges of a Lens's numbers are checked where you make it.
@@ -175,6 +178,6 @@ The first two allow the plain version to be out by 0.02 pixels. tests/limits.tes
 
 tests/context.tests checks, without the plain version, that distant items aren't bundled while `min_context` leaves them a pixel. tests/held.tests checks, also without it, that a held item is never too large, that it's over any pixel that suits both sides, and that holding a pointer's item gives its layout.
 
-Which layout a tracker shows after each event, whether new foci move its own lens, which item it picks from a bundle, and what locking and leaving do, are compared with a plain reading of the rules (tests/events.tests).
+Which layout a tracker shows after each event, whether new foci move its own lens, which item it picks from a bundle, and what locking and leaving do, are compared with a plain reading of the rules (tests/events.tests). Where an item is kept at a pixel that `:held` would have let give way, that checks only the item's place and largest size, and the width of bundles.
 
 The areas under the falloff curves are only tested too, and so is which curves `of_curve` accepts.
