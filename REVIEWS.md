@@ -45,3 +45,47 @@ These follow the rules as they're written, but could hurt a user.
 5. **A selected row can stay bundled, even far from an end.** Select row 20000, move to 10, and step to row 50000. Row 20000 is in a bundle of 667.
 6. **With no detail sizes, a locked move leaves a tiny row tiny.** On such a strip, move to 300, lock, and move to 348. The current row has 2 pixels.
 7. **A pointer can miss nearly all the large items in bundles.** With sizes of 100 and then nine of 1, repeated 300 times in 300 pixels, only one pixel picks a large item, though those are 92% of the strip. The owner has settled this rule before.
+
+## 2027-01-08, a second review, of commit 4bea544
+One more bug was found, and it's a smaller one. The code hasn't changed since the review above, whose bug and gaps still stand. Examples use README.md's table and lens, apart from what they say.
+
+### What was tried
+All of it was through a separate project that took the package by `stet add`, and isn't committed.
+- Slow pointers: every pixel of tables from 40 to 100,000 rows, locked sweeps in both directions by one to three pixels, and a playhead that runs through wide items.
+- About 600,000 layouts and 3 million tracker events, most of them small moves. They had the caller's own falloffs (spikes, plateaus, long tails, and heights of 5e-324 and 1e308), `min_context` at and near 0 and 1, scales just above the resting one, and base sizes up to 10^12.
+- On those, checks of bundle widths, items' least and greatest sizes, mappings there and back, and the order of the foci. Doubling the scale or the radius, or halving `min_context`, cost a focus over 2 pixels in 3 of 138,000 tries. The two that were looked at lost about 1% of their size or less.
+- Twelve formulas for `of_curve`, and positions that are NaN, infinite, -0.0 or just past the end. Each was accepted or refused as README.md says.
+
+Nothing panicked.
+
+### Bug: a lens that should magnify nothing enlarges the rows behind a locked pointer that moves slowly up
+**Input.** 700 rows, which have about a pixel each, and a lens that's turned off by its `min_context`:
+```stet
+strip = Strip.new(List.filled(700, 20), 600, detail_sizes: [4, 12])
+var tracker = Tracker.new(strip, Lens { scale: 1.0, radius: 100.0, min_context: 1.0 })
+tracker.move_to(300)
+tracker.lock()
+for pixel in reverse 100..300 { tracker.move_to(pixel) }
+```
+
+**The right answer.** Every slot is about a pixel, at detail 0, and the current row is about 117, which rests at pixel 100. NOTES.md says that `min_context` at 1 "leaves the lens no room, so that magnifies nothing". That's what happens if the locked pointer goes to 100 in one move. Moving slowly down, from 300 to 500, also leaves every slot at a pixel.
+
+**What it did.** Row 150 is current, with one pixel, and the rows just below it are magnified.
+
+| Row | 150 (current) | 151 | 152 | 153 |
+|-|-|-|-|-|
+| Pixels | 1 | **17** | **10** | **4** |
+| Detail | 0 | 2 | 1 | 1 |
+
+- The user can read row 151, and a click lands on 150. `step(1)` to reach row 151 shrinks it to one pixel, and takes it 29 pixels from the pointer.
+- A row first gains detail after 20 pixels of travel. It also shows with 620 to 800 rows, and with 2,000 and 5,000. It didn't with 900, 1,000 or 1,500, or in moves of two or three pixels.
+- With a lens that's turned off by its scale instead (`scale: 0.04`), nothing is enlarged, but the rows slide in the same way. Row 150 ends at pixel 100, though it rests at 129.
+
+NOTES.md does let a locked move squeeze or stretch the sides where it would have had to give way. But nothing here needs the room, since the resting layout has a row for each of those pixels. Nor does a stretch explain one row that's 17 times the size of its neighbor.
+
+### More gaps, for the owner to decide
+These follow the rules as they're written, but could hurt a user.
+1. **Pointing at the first or last row can leave it unreadable, beside a full-size row.** With 100 rows and nothing selected, move to 5. Row 0 is current, with 8 pixels, and row 1 has 20. Pixel 594 does the same to row 99. Locking and moving to 4 doesn't help, and stepping away and back gives it 11. NOTES.md says that a focus near an end "may get little room", but there is room here: a pointer at 0 gives row 0 19 pixels.
+2. **A locked pointer that moves slowly starts to skip hundreds of rows for each pixel.** Move to 300, lock, and go down a pixel at a time. It visits each row up to 50102, at pixel 524. Then 525 gives row 50385, and 526 gives 50859, and the row just below the current one is always bundled. Going up, that starts at pixel 75. README.md offers the lock as a way to land on an exact row, and doesn't mention this.
+3. **A playhead can be drawn running backward.** Take 100 clips of size 200, put a `:position` focus on the playhead, and draw it at `to_magnified` of that position. As it goes forward from 5960 to 6040, it's drawn going back from pixel 216 to 183. With clips of 1,000 it goes back 81 pixels. With rows of 20, which are small for the radius, it's under a pixel.
+4. **Selecting can draw other items far beyond the lens's scale** (NOTES.md's second open question). Take sizes of 10, 10 and then four of 1,000, with a radius of 500. Move to 480, step by -3, and select items 4 and 5. Items 0 and 1 go from sharing one pixel to 147 and 146, though the scale gives them 10 at most.
