@@ -1,7 +1,43 @@
 // How the kept item, which is that of the first pointer or held focus, shares the room.
 import fisheye { Focus, Lens, Strip, Tracker }
-import ./helpers { own_slot }
+import ./helpers { BaseSize, Length, base_sizes, own_slot }
+import ./model { Curve, Percent, Place, Setting, focus_at }
 import ./tracker { moved_to }
+
+// How many pixels rounding may take from a size.
+const rounding = 2
+
+// Any strip and lens. The settings are relative to the strip, so that most have a visible effect.
+data Scene {
+  first: BaseSize,
+  rest: List<BaseSize>,
+  extra_pixels: Length,
+  curve: Curve,
+  zoom: Setting,
+  reach: Setting,
+  context: Percent,
+}
+
+fn Scene.base(self) -> List<Int> { base_sizes(@first, @rest) }
+fn Scene.length(self) -> Int { 2 + @extra_pixels }
+
+fn Scene.lens(self) -> Lens {
+  total = F64(@base().sum())
+  Lens {
+    scale: F64(@zoom) / 10.0 * F64(@length()) / total,
+    radius: F64(@reach) / 600.0 * total,
+    falloff: @curve.falloff(),
+    min_context: F64(@context) / 100.0,
+  }
+}
+
+// Some foci anywhere, then those from an item to the end, and then every item.
+fn Scene.selections(self, places: [Place], from: Percent) -> List<List<Focus>> {
+  base = @base()
+  first = (base.size - 1) * from / 100
+  scattered = places.map(place => focus_at(place, base, @length()))
+  [scattered, rows_from(first, base.size - first), rows_from(0, base.size)]
+}
 
 fn rows_from(first: Int, count: Int) -> List<Focus> {
   List.filled_by(count, at => :item(first + at))
@@ -37,4 +73,50 @@ test "selecting doesn't hand the current item's room to small items beside it" {
   tracker.replace_others(rows_from(4, 2))
   expect_current(tracker, 2, 480, at_least: 485)
   expect tracker.layout.slots.all(slot => slot.first >= 2 or slot.size <= 10)
+}
+
+test "other foci never make the kept item smaller" (
+  scene: Scene,
+  row: Percent,
+  places: List<Place>,
+  from: Percent,
+) {
+  (strip, lens) = (Strip.new(scene.base(), scene.length()), scene.lens())
+  held = (strip.resting.item_count - 1) * row / 100
+  for pixel in 0..scene.length() by 7 {
+    pointed = try strip.item_under(pixel)
+    for (kept, item) in [(Focus.pointer(pixel), pointed), (Focus.held(held, pixel), held)] {
+      alone = own_slot(strip.magnify([kept], lens), item)
+      for others in scene.selections(places, from) {
+        expect own_slot(strip.magnify([kept] + others, lens), item).size >= alone.size - rounding
+      }
+    }
+  }
+}
+
+// No item reaches the detail size, so every locked move brings the lens to the current item.
+test "selecting never makes an item smaller after a locked move or a step" (
+  scene: Scene,
+  targets: List<(Percent, Percent)>,
+  places: List<Place>,
+  from: Percent,
+) {
+  strip = Strip.new(scene.base(), scene.length(), detail_sizes: [scene.length() + 1])
+  var tracker = Tracker.new(strip, scene.lens())
+  tracker.lock()
+  for (along, row) in targets {
+    tracker.move_to((scene.length() - 1) * along / 100)
+    expect_no_smaller_among(tracker, scene.selections(places, from))
+    tracker.step((strip.resting.item_count - 1) * row / 100 - (try tracker.current()))
+    expect_no_smaller_among(tracker, scene.selections(places, from))
+  }
+}
+
+fn expect_no_smaller_among(tracker: Tracker, selections: [List<Focus>]) {
+  item = tracker.current() else panic("it has been moved")
+  for others in selections {
+    var selected = copy tracker
+    selected.replace_others(others)
+    expect own_slot(selected.layout, item).size >= own_slot(tracker.layout, item).size - rounding
+  }
 }

@@ -21,7 +21,7 @@ fn falling(heights: Heights) -> List<F64> {
   ordered
 }
 
-fn Curve.falloff(self) -> Falloff {
+pub fn Curve.falloff(self) -> Falloff {
   match self {
     :flat => Falloff.flat()
     :linear => Falloff.linear()
