@@ -17,6 +17,7 @@
 10. Rules 1 to 3 hold after any of a tracker's events.
 11. Replacing a tracker's other foci never changes the current item, the pointer's pixel or the lock.
 12. A list of foci that a tracker refuses changes nothing.
+13. Other foci never make the kept item, which is that of the first pointer or held focus, smaller by more than two pixels of rounding.
 
 ## Other rules that a user would notice
 - Items whose centers fall in the same pixel form a bundle, which is drawn one or two pixels wide. A tiny item between two large ones gets a pixel of its own, at their cost.
@@ -30,7 +31,7 @@
 - Each side of the first pointer or held focus is magnified in its own pixels. So near an end of the strip, the lens is narrower on that side, and a focus there may get little room.
 - The item that stays put always gets a whole pixel, at its neighbors' cost. So pointing at a bundle splits it, even when the lens magnifies nothing.
 - An item of a pixel or more is bundled only when it shares a pixel with a smaller neighbor, or loses part of one to the item that stays put. Pointing at the first of 0.1, 1.2, 1.2 and 0.5 pixels bundles the two large ones.
-- A held item has the size that an ordinary focus gives it, so it's less than its base size times the scale if it's wide for the radius, or the lens has narrowed. It isn't stretched to let its pixel give way less.
+- A held item has the size that an ordinary focus gives it, so it's less than its base size times the scale if it's wide for the radius, or the lens has to narrow even without the other foci. It isn't stretched to let its pixel give way less.
 - A held item's pixel is as far through it as that pixel is along the strip. Where a side can't allow that, the item slides over the pixel before the pixel gives way.
 - Where a locked move would have had to give way, the sides are squeezed or stretched instead. The first or last item then has to reach from its end of the strip to the pointer, even if that's larger than the lens would make it.
 - A strip's highest detail level is its number of detail sizes. So if it has none, a locked move onto any item that's alone leaves the layout as it is.

@@ -88,7 +88,7 @@ Only the first pointer or held focus stays put. A later one just puts a lens on 
 `scale` and `radius` have to be finite and above 0, and `min_context` from 0 to 1. Making a Lens with any other value panics, so check one that comes from outside with `Positive.of` or `Fraction.of`.
 
 ## Holding an item
-Holding the item that a pointer picks at that pixel gives exactly that pointer's layout. Any other held item has the size that `:item` would give it, before rounding, and grows toward the side with room. Its pixel gives way, as little as it can, where the items on one side:
+Holding the item that a pointer picks at that pixel gives exactly that pointer's layout. Any other held item has the size that `:item` would give it, with the other foci or without them, whichever is larger before rounding, and grows toward the side with room. Its pixel gives way, as little as it can, where the items on one side:
 - would get no pixel,
 - would get less than `min_context`, or
 - could only fill that side by exceeding both the lens's scale and the resting scale.

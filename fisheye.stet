@@ -13,7 +13,7 @@ import ./extent
 import ./falloff
 import ./layout { Pin }
 import ./midpoint { Even }
-import ./warp { Span, Warp }
+import ./warp { Shifts, Span, Warp }
 
 pub type Falloff = falloff.Falloff
 pub type FalloffError = falloff.FalloffError
@@ -179,7 +179,23 @@ fn Strip.centers_of(self, foci: [Focus]) -> List<F64> fails FocusOutside {
 fn Strip.unpinned_warp(self, centers: [F64], lens: Lens) -> Warp {
   proved require warp.never_falls(centers)
 
-  Warp.new(span_to(@resting.base_total), @even().scale, 0.0, centers, lens)
+  Warp.new(span_to(@resting.base_total), Shifts {}, @even().scale, centers, lens)
+}
+
+// Returns how many pixels an item gains from an ordinary focus at `center`, which is one of
+// `centers`. The others may add to that, but never take from it.
+fn Strip.ordinary_growth(self, item: Int, center: F64, centers: [F64], lens: Lens) -> F64 {
+  require 0 <= item < @edges.size - 1
+  proved require warp.never_falls(centers)
+
+  (before, after) = @sides_of(item)
+  own = [center]
+  alone = @unpinned_warp(own, lens)
+  among = @unpinned_warp(centers, lens)
+  max(
+    alone.shift(after.start) - alone.shift(before.end),
+    among.shift(after.start) - among.shift(before.end),
+  )
 }
 
 fn find_pinned(foci: [Focus]) -> Int? {
@@ -205,7 +221,7 @@ fn Strip.magnify_pinned(self, pin: Pin, centers: [F64], lens: Lens, may_give_way
 
   pointer = @pointer_at(pin.pixel) else never
   anchor = if pointer.pin == pin {
-    @pointer_anchor(pointer, lens)
+    @pointer_anchor(pointer, centers, lens)
   } else {
     @held_anchor(pin, centers, lens, may_give_way)
   }
@@ -213,44 +229,52 @@ fn Strip.magnify_pinned(self, pin: Pin, centers: [F64], lens: Lens, may_give_way
   @magnify_around(anchor, centers, lens)
 }
 
-// An item that stays put, and what's on each side of it.
-data Anchor { pin: Pin, before: Side, after: Side }
+// The kept item, which is the one that stays put, and how far its edges move.
+data Anchor { pin: Pin, edges: Shifts }
 
-// Some original positions, which have `gained` more pixels than at rest, or fewer if that's
-// negative. It's empty beyond a held item at an end, where no other item's edge depends on it.
-data Side { original: Span, gained: F64 }
-
-// Each side of an anchor is magnified in its own pixels.
+// The kept item's place is settled first, and each side is then magnified in the pixels it's left.
 fn Strip.magnify_around(self, anchor: Anchor, centers: [F64], lens: Lens) -> Layout {
   require @edges.size >= 2, anchor.pin.fits(@edges.size - 1, @resting.length)
   proved require warp.never_falls(centers)
 
-  Anchor { pin, before, after } = anchor
+  Anchor { pin, edges } = anchor
   pixel: Size = pin.pixel
   next_pixel: Size = pixel + 1
   even = @even()
-  warp_before = Warp.new(before.original, even.scale, before.gained, centers, lens)
-  warp_after = Warp.new(after.original, even.scale, after.gained, centers, lens)
+  (before, after) = @sides_of(pin.item)
+  warp_before = Warp.new(before, Shifts { end: edges.start }, even.scale, centers, lens)
+  warp_after = Warp.new(after, Shifts { start: edges.end }, even.scale, centers, lens)
 
   layout.pack(@edges, @resting.length, @detail_sizes, pin, (from, to) => {
     midpoint.warped(from, to, edge => {
       (place, position) = (even.at(edge), F64(edge))
 
       // The pinned item takes all of its pixel, so its neighbors are judged by what's left.
-      if position <= before.original.end {
-        drift = before.gained * before.original.fraction_at(position)
-        place.moved(min(warp_before.shift(position) + drift, place.distance_to(pixel)))
+      if position <= before.end {
+        place.moved(min(warp_before.shift(position), place.distance_to(pixel)))
       } else {
-        drift = -after.gained * (1.0 - after.original.fraction_at(position))
-        place.moved(max(warp_after.shift(position) + drift, place.distance_to(next_pixel)))
+        place.moved(max(warp_after.shift(position), place.distance_to(next_pixel)))
       }
     })
   })
 }
 
-// The point under a pointer doesn't move, so the two sides meet there.
-fn Strip.pointer_anchor(self, pointer: Pointer, lens: Lens) -> Anchor {
-  require 0 <= pointer.pin.pixel < @resting.length
+// Other foci may push either edge of a pointer's item further out, but never pull it in.
+fn Strip.pointer_anchor(self, pointer: Pointer, centers: [F64], lens: Lens) -> Anchor {
+  require 0 <= pointer.pin.item < @edges.size - 1, 0 <= pointer.pin.pixel < @resting.length
+  proved require warp.never_falls(centers)
+
+  alone = @pointed_edges(pointer, [pointer.original], lens)
+  among = @pointed_edges(pointer, centers, lens)
+  edges = Shifts { start: min(alone.start, among.start), end: max(alone.end, among.end) }
+  Anchor { pin: pointer.pin, edges }
+}
+
+// Returns how far the edges of a pointer's item move, if the point under the pointer doesn't, and
+// each side of that point is magnified in its own pixels.
+fn Strip.pointed_edges(self, pointer: Pointer, centers: [F64], lens: Lens) -> Shifts {
+  require 0 <= pointer.pin.item < @edges.size - 1, 0 <= pointer.pin.pixel < @resting.length
+  proved require warp.never_falls(centers)
 
   (before, after) = span_to(@resting.base_total).split(pointer.original)
 
@@ -267,10 +291,11 @@ fn Strip.pointer_anchor(self, pointer: Pointer, lens: Lens) -> Anchor {
     min(wanted, warp.spare_pixels(after, even.scale, lens))
   }
 
-  Anchor {
-    pin: pointer.pin,
-    before: Side { original: before, gained: drift },
-    after: Side { original: after, gained: -drift },
+  warp_before = Warp.new(before, Shifts { end: drift }, even.scale, centers, lens)
+  warp_after = Warp.new(after, Shifts { start: drift }, even.scale, centers, lens)
+  Shifts {
+    start: warp_before.shift(F64(@edges[pointer.pin.item])),
+    end: warp_after.shift(F64(@edges[pointer.pin.item + 1])),
   }
 }
 
@@ -320,6 +345,13 @@ fn Strip.position_in(self, item: Int, fraction: F64) -> F64 {
   require 0 <= item < @edges.size - 1
 
   F64(@edges[item]) + fraction * F64(@edges[item + 1] - @edges[item])
+}
+
+// Returns the original positions before an item, and those after it.
+fn Strip.sides_of(self, item: Int) -> (Span, Span) {
+  require 0 <= item < @edges.size - 1
+
+  (span_to(@edges[item]), Span { start: F64(@edges[item + 1]), end: F64(@resting.base_total) })
 }
 
 fn Strip.even(self) -> Even { Even.new(@resting.base_total, @resting.length) }

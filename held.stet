@@ -23,10 +23,8 @@ fn Strip.held_anchor(self, pin: Pin, centers: [F64], lens: Lens, may_give_way: B
   claim if not may_give_way and pin.fits(@resting.item_count, @resting.length) { result.pin == pin }
 
   even = @even()
-  before = span_to(@edges[pin.item])
-  after = Span { start: F64(@edges[pin.item + 1]), end: F64(@resting.base_total) }
-  ordinary = @unpinned_warp(centers, lens)
-  growth = ordinary.shift(after.start) - ordinary.shift(before.end)
+  (before, after) = @sides_of(pin.item)
+  growth = @ordinary_growth(pin.item, @position_in(pin.item, 0.5), centers, lens)
   size = (after.start - before.end) * even.scale + growth
 
   (first, last) = @pixels_for(pin.item)
@@ -67,7 +65,6 @@ fn Strip.held_anchor(self, pin: Pin, centers: [F64], lens: Lens, may_give_way: B
 
   Anchor {
     pin: Pin { ..pin, pixel: if may_give_way { pixel + missed_by } else { pixel } },
-    before: Side { original: before, gained: drift },
-    after: Side { original: after, gained: -(drift + growth) },
+    edges: Shifts { start: drift, end: drift + growth },
   }
 }

@@ -27,11 +27,20 @@ pub type Fraction = F64 where 0.0 <= it <= 1.0
 pub data Span { start: F64, end: F64 }
 
 fn Span.size(self) -> F64 { @end - @start }
-pub fn Span.fraction_at(self, position: F64) -> F64 { (position - @start) / @size() }
+
+fn Span.fraction_at(self, position: F64) -> F64 {
+  if position < @end { (position - @start) / @size() } else { 1.0 }  // It may be empty.
+}
 
 pub fn Span.split(self, at: F64) -> (Span, Span) {
   (Span { start: @start, end: at }, Span { start: at, end: @end })
 }
+
+// How many pixels the two ends of a span move from their exact resting places.
+pub data Shifts { start: F64 = 0.0, end: F64 = 0.0 }
+
+// How many more pixels the span has than at rest, or fewer if it's negative.
+pub fn Shifts.gained(self) -> F64 { @end - @start }
 
 // The interest around some foci, which are sorted original positions.
 type Interest {
@@ -79,12 +88,12 @@ fn nearest_index(sorted: [F64], position: F64) -> Int {
 }
 
 // Spreads a span of original positions over some pixels.
-pub type Warp { original: Span, bulge: Bulge? }
+pub type Warp { original: Span, ends: Shifts, bulge: Bulge? }
 
 // The pixels that are shared out by interest.
 type Bulge { pixels: F64, interest: Interest, at_start: F64, total: F64 }
 
-fn Warp.even(original: Span) -> Warp { Warp { original, bulge: none } }
+fn Warp.even(original: Span, ends: Shifts) -> Warp { Warp { original, ends, bulge: none } }
 
 // Whether it magnifies nothing.
 pub fn Warp.is_even(self) -> Bool { @bulge is none }
@@ -104,22 +113,24 @@ pub fn fillable_pixels(original: Span, resting_scale: F64, lens: Lens) -> F64 {
   original.size() * max(lens.scale - resting_scale, 0.0)
 }
 
-// The span has `gained` more pixels than at rest, or fewer if that's negative. `foci` are original
-// positions.
-pub fn Warp.new(original: Span, resting_scale: F64, gained: F64, foci: [F64], lens: Lens) -> Warp {
+// `foci` are original positions.
+pub fn Warp.new(original: Span, ends: Shifts, resting_scale: F64, foci: [F64], lens: Lens) -> Warp {
   proved require never_falls(foci)
-  claim if gained == 0.0 and not magnifies(lens, resting_scale) { result.is_even() }
+  claim if ends.gained() == 0.0 and not magnifies(lens, resting_scale) { result.is_even() }
 
+  gained = ends.gained()
   even_scale = resting_scale + gained / original.size()
   spare = spare_pixels(original, resting_scale, lens) + gained
-  if foci.is_empty() or not (lens.scale > even_scale and spare > 0.0) { return Warp.even(original) }
+  if foci.is_empty() or not (lens.scale > even_scale and spare > 0.0) {
+    return Warp.even(original, ends)
+  }
 
   // With this much interest, the foci have their scale and the spare pixels are all used.
   affordable = min(spare / (lens.scale - resting_scale * lens.min_context), original.size())
   radius = narrowed_radius(original, foci, lens, affordable)
   interest = Interest.new(foci, lens.falloff, radius)
   total = interest.within(original)
-  if not (total > 0.0) { return Warp.even(original) }  // A tiny radius has underflowed.
+  if not (total > 0.0) { return Warp.even(original, ends) }  // A tiny radius has underflowed.
 
   // Otherwise solve even_scale - pixels / original.size() + pixels / total == lens.scale.
   pixels = if total >= affordable {
@@ -129,7 +140,7 @@ pub fn Warp.new(original: Span, resting_scale: F64, gained: F64, foci: [F64], le
   }
 
   bulge = Bulge { pixels, at_start: interest.up_to(original.start), interest, total }
-  Warp { original, bulge }
+  Warp { original, ends, bulge }
 }
 
 // Returns the lens's radius, or if that takes in too much interest, the least radius that takes in
@@ -150,11 +161,13 @@ fn narrowed_radius(span: Span, foci: [F64], lens: Lens, affordable: F64) -> F64 
   F64.from_bits(high)
 }
 
-// Returns how many pixels a position in the warp's span moves, from where an even spread puts it.
+// Returns how many pixels a position in the warp's span moves from its exact resting place.
 pub fn Warp.shift(self, position: F64) -> F64 {
-  bulge = @bulge else return 0.0
+  along = @original.fraction_at(position)
+  evenly = @ends.start + @ends.gained() * along
+  bulge = @bulge else return evenly
   by_interest = (bulge.interest.up_to(position) - bulge.at_start) / bulge.total
-  bulge.pixels * (by_interest - @original.fraction_at(position))
+  evenly + bulge.pixels * (by_interest - along)
 }
 
 pub spec fn never_falls(positions: [F64]) -> Bool {

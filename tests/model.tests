@@ -121,22 +121,57 @@ fn plain_pointer(strip: Strip, base: [Int], pixel: Int) -> Pointer {
   Pointer { item, pixel: F64(pixel), original, anchor: F64(pixel) + along }
 }
 
+fn base_edges(base: [Int]) -> List<F64> {
+  List.filled_by(base.size + 1, at => F64(base[..at].sum()))
+}
+
+// The least scale that any item may have.
+fn Plain.least(self, base: [Int], length: Int) -> F64 {
+  resting = F64(length) / F64(base.sum())
+  if @scale > resting { resting * @min_context } else { resting }
+}
+
+fn Plain.alone(self, center: F64) -> Plain { Plain { ..self, centers: [center] } }
+
 // Returns where each item would start if pixels could be split, and then the length.
-fn Plain.edges(self, base: [Int], length: Int, pointer: Pointer?) -> List<F64> {
-  edges = List.filled_by(base.size + 1, item => F64(base[..item].sum()))
-  total = F64(base.sum())
-  resting = F64(length) / total
-  least = if @scale > resting { resting * @min_context } else { resting }
-  Pointer { item, pixel, original, anchor } =
-    pointer else return @spread(edges, 0.0, total, F64(length), least)
+fn Plain.edges(self, base: [Int], length: Int) -> List<F64> {
+  @spread(base_edges(base), 0.0, F64(base.sum()), F64(length), @least(base, length))
+}
+
+// The size that an ordinary focus gives an item, with or without the other foci.
+fn Plain.ordinary_size(self, base: [Int], length: Int, item: Int, center: F64) -> F64 {
+  (alone, among) = (@alone(center).edges(base, length), @edges(base, length))
+  max(alone[item + 1] - alone[item], among[item + 1] - among[item])
+}
+
+// The kept item runs from `start` to `end`, and no other item has any of its pixel.
+data Kept { item: Int, pixel: F64, start: F64, end: F64 }
+
+fn Plain.edges_around(self, base: [Int], length: Int, kept: Kept) -> List<F64> {
+  Kept { item, pixel, start, end } = kept
+  (edges, least, total) = (base_edges(base), @least(base, length), F64(base.sum()))
+  before = @spread(edges[1..item + 1], 0.0, edges[item], start, least)
+  after = @spread(edges[item + 1..base.size], edges[item + 1], total, F64(length) - end, least)
+  [0.0] + before.map(x => min(x, pixel)) + after.map(x => max(end + x, pixel + 1.0)) + [F64(length)]
+}
+
+// Returns where a pointer's item starts and ends, if the point under the pointer doesn't move.
+fn Plain.pointed(self, base: [Int], length: Int, pointer: Pointer) -> (F64, F64) {
+  Pointer { item, original, anchor, .. } = pointer
+  (edges, least, total) = (base_edges(base), @least(base, length), F64(base.sum()))
 
   // Each side of the pointer keeps enough room for its context.
   magnified = min(max(anchor, least * original), F64(length) - least * (total - original))
-  before = @spread(edges[..item + 1], 0.0, original, magnified, least)
-  after = @spread(edges[item + 1..base.size], original, total, F64(length) - magnified, least)
+  before = @spread([edges[item]], 0.0, original, magnified, least)
+  after = @spread([edges[item + 1]], original, total, F64(length) - magnified, least)
+  (before[0], magnified + after[0])
+}
 
-  // No other item has any of the pointer's pixel.
-  before.map(x => min(x, pixel)) + after.map(x => max(magnified + x, pixel + 1.0)) + [F64(length)]
+fn Plain.pointer_edges(self, base: [Int], length: Int, pointer: Pointer) -> List<F64> {
+  alone = @alone(pointer.original).pointed(base, length, pointer)
+  among = @pointed(base, length, pointer)
+  (start, end) = (min(alone.0, among.0), max(alone.1, among.1))
+  @edges_around(base, length, Kept { item: pointer.item, pixel: pointer.pixel, start, end })
 }
 
 // A hold needs a pixel for each side, and either a lens that magnifies or a bundle to leave.
@@ -155,12 +190,11 @@ fn Plain.held_edges(
   asked: Int,
   slack: F64,
 ) -> List<F64> {
-  edges = List.filled_by(base.size + 1, at => F64(base[..at].sum()))
+  edges = base_edges(base)
   (length, total) = (F64(layout.length), F64(base.sum()))
   (base_before, base_after) = (edges[item], total - edges[item + 1])
   (least, most) = (length / total * @min_context, max(@scale, length / total))
-  ordinary = @edges(base, layout.length, none)
-  size = ordinary[item + 1] - ordinary[item]
+  size = @ordinary_size(base, layout.length, item, base_before + F64(base[item]) / 2.0)
 
   (first, last) = (min(base_before, 1.0), length - 1.0 - min(base_after, 1.0))
   wanted = F64(asked).clamp(first, last)
@@ -181,10 +215,7 @@ fn Plain.held_edges(
   expect low <= drawn_last and drawn_first <= high
   pixel = wanted.clamp(max(low, drawn_first), min(high, drawn_last))
 
-  end = start + size
-  before = @spread(edges[1..item + 1], 0.0, base_before, start, least)
-  after = @spread(edges[item + 1..base.size], edges[item + 1], total, length - end, least)
-  [0.0] + before.map(x => min(x, pixel)) + after.map(x => max(end + x, pixel + 1.0)) + [length]
+  @edges_around(base, layout.length, Kept { item, pixel, start, end: start + size })
 }
 
 pub fn focus_at(place: Place, base: [Int], length: Int) -> Focus {
@@ -250,11 +281,11 @@ pub fn compared_with_plain(
   exact = match plain_foci.first_where(focus => focus is :pointer(_) | :held(_, _)) {
     some(:pointer(pixel)) => {
       expect_pinned(strip, layout, pixel)
-      plain.edges(base, length, plain_pointer(strip, base, pixel))
+      plain.pointer_edges(base, length, plain_pointer(strip, base, pixel))
     }
     some(:held(item, pixel)) if plain.moves_held_item(strip.resting, item) =>
       plain.held_edges(base, layout, item, pixel, slack)
-    else => plain.edges(base, length, none)
+    else => plain.edges(base, length)
   }
 
   expect_tiling(layout, base.size, length)

@@ -1,5 +1,5 @@
 // Replaces a tracker's other foci.
-import fisheye { Focus, FocusOutside, Lens, Strip, Tracker }
+import fisheye { Falloff, Focus, FocusOutside, Lens, Strip, Tracker }
 import ./helpers { long_table, own_slot, reading_lens }
 import ./tracker { expect_layout_of, expect_readable, moved_to }
 
@@ -164,19 +164,20 @@ test "an item that a locked move held doesn't give way to new foci" {
   expect_row(tracker, 3, size: 1, start: 2)
 }
 
-// Rows 0 and 1 can fill only 40 pixels, and so many foci leave row 2 too small to reach from there.
+// Rows 0 and 1 can fill only 40 pixels, and without the foci row 2 is too small to reach from
+// there.
 test "a stepped row that's under the pointer doesn't give way to new foci" {
-  var tracker = moved_to(55)
+  (strip, lens) = (long_table(), Lens { scale: 1.0, radius: 5.0, falloff: Falloff.flat() })
+  foci: List<Focus> = [:position(45.0), :position(55.0)]
+  var tracker = Tracker.new(strip, lens, foci)
+  tracker.move_to(55)
   tracker.step(2 - (try tracker.current()))
   expect_row(tracker, 2, size: 20, start: 40)
-
-  foci: List<Focus> = List.filled_by(50, at => :item(60_000 + 100 * at))
-  slipped = long_table().magnify([Focus.held(2, 55)] + foci, reading_lens())
-  expect not own_slot(slipped, 2).has_pixel(55)
-
-  tracker.replace_others(foci)
-  expect tracker.current() == 2 and own_slot(tracker.layout, 2).has_pixel(55)
+  expect not own_slot(strip.magnify([:held(2, 55)], lens), 2).has_pixel(55)
 
   tracker.replace_others([])
-  expect_layout_of(tracker, [:held(2, 55)])
+  expect tracker.current() == 2 and own_slot(tracker.layout, 2).has_pixel(55)
+
+  tracker.replace_others(foci)
+  expect tracker.layout.slots == strip.magnify([Focus.held(2, 55)] + foci, lens).slots
 }
