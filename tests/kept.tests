@@ -1,6 +1,6 @@
 // How the kept item, which is that of the first pointer or held focus, shares the room.
 import fisheye { Focus, Lens, Strip, Tracker }
-import ./helpers { BaseSize, Length, base_sizes, own_slot }
+import ./helpers { BaseSize, Length, base_sizes, long_table, own_slot }
 import ./model { Curve, Percent, Place, Setting, focus_at }
 import ./tracker { moved_to }
 
@@ -49,18 +49,55 @@ fn expect_current(tracker: Tracker, row: Int, pixel: Int, at_least: Int) {
   expect slot.size >= at_least
 }
 
+// The seven rows around this one are within a pixel of their sizes under the lens alone, or larger.
+fn expect_readable_around(tracker: Tracker, row: Int, may_be_larger: Bool = false) {
+  for at, size in [7, 13, 18, 19, 18, 13, 7] {
+    drawn = own_slot(tracker.layout, row - 3 + at).size
+    expect drawn >= size - 1 and (may_be_larger or drawn <= size + 1)
+  }
+}
+
 test "a large selection doesn't shrink the current row, or one that a step or a move lands on" {
   var tracker = moved_to(300)
   tracker.step(17)
   tracker.replace_others(rows_from(80_000, 200))
   expect_current(tracker, 50_100, 300, at_least: 18)
+  expect_readable_around(tracker, 50_100)
 
   tracker.step(1)
   expect_current(tracker, 50_101, 300, at_least: 18)
+  expect_readable_around(tracker, 50_101)
 
   tracker.lock()
   tracker.move_to(256)
   expect_current(tracker, 50_098, 256, at_least: 18)
+}
+
+test "a distant selection doesn't bundle the rows that I'm reading, and nor does selecting all" {
+  var tracker = moved_to(300)
+  tracker.replace_others(rows_from(80_000, 20))
+  expect_readable_around(tracker, 50_083)
+  for row in 80_000..80_020 { expect own_slot(tracker.layout, row).size >= 7 }
+
+  tracker.replace_others(rows_from(0, 100_000))
+  expect_current(tracker, 50_083, 300, at_least: 18)
+  expect_readable_around(tracker, 50_083, may_be_larger: true)
+}
+
+test "selecting from the current row on doesn't bundle the rows after it" {
+  var tracker = moved_to(300)
+  tracker.step(17)
+  tracker.replace_others(rows_from(50_100, 100))
+  expect_current(tracker, 50_100, 300, at_least: 18)
+  for at, size in [17, 12, 6] { expect own_slot(tracker.layout, 50_101 + at).size >= size }
+}
+
+test "a lens that would take all the spare room leaves some for a selected row" {
+  var tracker = Tracker.new(long_table(), Lens { scale: 1.0, radius: 1000.0 })
+  tracker.move_to(300)
+  tracker.replace_others([:item(80_000)])
+  expect_current(tracker, 50_083, 300, at_least: 18)
+  expect own_slot(tracker.layout, 80_000).size >= 18
 }
 
 test "selecting doesn't hand the current item's room to small items beside it" {
