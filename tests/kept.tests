@@ -1,5 +1,5 @@
 // How the kept item, which is that of the first pointer or held focus, shares the room.
-import fisheye { Focus, Lens, Strip, Tracker }
+import fisheye { Falloff, Focus, Layout, Lens, Strip, Tracker }
 import ./helpers { BaseSize, Length, base_sizes, long_table, own_slot }
 import ./model { Curve, Percent, Place, Setting, focus_at }
 import ./tracker { moved_to }
@@ -155,5 +155,47 @@ fn expect_no_smaller_among(tracker: Tracker, selections: [List<Focus>]) {
     var selected = copy tracker
     selected.replace_others(others)
     expect own_slot(selected.layout, item).size >= own_slot(tracker.layout, item).size - rounding
+  }
+}
+
+// Under a flat lens each item has the full scale or none of it, so this needs no plain version.
+test "the kept item's lens keeps whatever fits in half of each side's spare room" (
+  scene: Scene,
+  row: Percent,
+  places: List<Place>,
+  from: Percent,
+) {
+  (base, lens) = (scene.base(), Lens { ..scene.lens(), falloff: Falloff.flat() })
+  strip = Strip.new(base, scene.length())
+  held = (base.size - 1) * row / 100
+  for pixel in 0..scene.length() by 7 {
+    pointed = try strip.item_under(pixel)
+    for (kept, item) in [(Focus.pointer(pixel), pointed), (Focus.held(held, pixel), held)] {
+      for others in scene.selections(places, from) {
+        layout = strip.magnify([kept] + others, lens)
+        for direction in [-1, 1] { expect_half_of_side(layout, base, lens, item, direction) }
+      }
+    }
+  }
+}
+
+// Walks away from the kept item, for as long as its lens is sure to reach.
+fn expect_half_of_side(layout: Layout, base: [Int], lens: Lens, kept: Int, direction: Int) {
+  slot = own_slot(layout, kept)
+  end = slot.start + slot.size
+  side = if direction < 0 { base[..kept].reversed() } else { copy base[kept + 1..] }
+  room = if direction < 0 { slot.start } else { layout.length - end }
+  least = F64(layout.length) / F64(layout.base_total) * lens.min_context
+  spare = F64(room - rounding) - least * F64(side.sum())
+
+  for count in 1..=side.size {
+    passed = F64(side[..count].sum())
+    if F64(base[kept]) + passed > lens.radius or (lens.scale - least) * passed > spare / 2.0 {
+      return
+    }
+
+    last = layout.slot_of(kept + direction * count) else panic("it's an item")
+    pixels = if direction < 0 { slot.start - last.start } else { last.start + last.size - end }
+    expect F64(pixels + rounding) >= lens.scale * passed
   }
 }
