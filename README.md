@@ -67,7 +67,7 @@ demo/main.stet draws a table, an icon bar and a tracker's events. To see them, r
 
 An *original* position is in the units of the base sizes, from 0 to their total. A *magnified* position is in pixels, from 0 to the length.
 
-**`strip.magnify(foci, lens)`** takes any number of foci, and fails if one is outside the strip. Where lenses overlap, the nearest focus decides.
+**`strip.magnify(foci, lens)`** takes any number of foci, and fails if one is outside the strip. Where lenses overlap, the one that gives more decides.
 
 | Focus | Where it is |
 |-|-|
@@ -76,7 +76,7 @@ An *original* position is in the units of the base sizes, from 0 to their total.
 | `:item(index)` | At an item's center, as for a selected row. |
 | `:position(original)` | At an original position, as for a playhead. |
 
-Only the first pointer or held focus stays put. A later one just puts a lens on its item.
+Only the first pointer or held focus stays put, and its item is the *kept item*. A later one just puts a lens on its item.
 
 | Lens field | What it means |
 |-|-|
@@ -86,6 +86,13 @@ Only the first pointer or held focus stays put. A later one just puts a lens on 
 | `min_context` | Distant items keep at least this fraction of their resting size, 0.25 by default. If the lens needs more room than that leaves, its radius narrows. |
 
 `scale` and `radius` have to be finite and above 0, and `min_context` from 0 to 1. Making a Lens with any other value panics, so check one that comes from outside with `Positive.of` or `Fraction.of`.
+
+## How foci share the room
+The room that can be spared is whatever `min_context` doesn't need. With no kept item, the lenses all narrow together until they fit in it.
+
+A kept item comes first. Other foci may enlarge it, but never make it smaller than it would be without them, apart from up to two pixels of rounding.
+
+Each side of it is then laid out in its own pixels. There the lenses narrow together too, but the kept item's stops once it has half of the room that the side can spare, so it isn't narrowed if it needs less. The other foci share the rest, even if that bundles selected rows.
 
 ## Holding an item
 Holding the item that a pointer picks at that pixel gives exactly that pointer's layout. Any other held item has the size that `:item` would give it, with the other foci or without them, whichever is larger before rounding, and grows toward the side with room. Its pixel gives way, as little as it can, where the items on one side:

@@ -122,11 +122,14 @@ pub fn Strip.item_under(self, pixel: Int) -> Int? {
   layout.item_under(@resting, pixel)
 }
 
-// Lays the strip out with a lens on each focus. Where lenses overlap, the nearest focus decides.
+// Lays the strip out with a lens on each focus. Where lenses overlap, the one that gives more
+// decides.
 //
 // Only the first pointer or held focus stays put. Its item is drawn alone, if the length has a
 // pixel for it and one for each side that has items. A pointer's item stays under it, and a held
-// item's pixel gives way where one side would have too few pixels or too many.
+// item's pixel gives way where one side would have too few pixels or too many. Other foci never
+// make that item smaller, and leave its lens at least half of each side's spare room if it needs
+// it.
 pub fn Strip.magnify(self, foci: [Focus], lens: Lens) -> Layout fails FocusOutside {
   claim terminates
   claim succeeds == foci.all(focus => @is_inside(focus))
@@ -229,21 +232,21 @@ fn Strip.magnify_pinned(self, pin: Pin, centers: [F64], lens: Lens, may_give_way
   @magnify_around(anchor, centers, lens)
 }
 
-// The kept item, which is the one that stays put, and how far its edges move.
-data Anchor { pin: Pin, edges: Shifts }
+// The kept item, which is the one that stays put, where its focus is, and how far its edges move.
+data Anchor { pin: Pin, center: F64, edges: Shifts }
 
 // The kept item's place is settled first, and each side is then magnified in the pixels it's left.
 fn Strip.magnify_around(self, anchor: Anchor, centers: [F64], lens: Lens) -> Layout {
   require @edges.size >= 2, anchor.pin.fits(@edges.size - 1, @resting.length)
   proved require warp.never_falls(centers)
 
-  Anchor { pin, edges } = anchor
+  Anchor { pin, center, edges } = anchor
   pixel: Size = pin.pixel
   next_pixel: Size = pixel + 1
   even = @even()
   (before, after) = @sides_of(pin.item)
-  warp_before = Warp.new(before, Shifts { end: edges.start }, even.scale, centers, lens)
-  warp_after = Warp.new(after, Shifts { start: edges.end }, even.scale, centers, lens)
+  warp_before = Warp.new(before, Shifts { end: edges.start }, even.scale, centers, lens, center)
+  warp_after = Warp.new(after, Shifts { start: edges.end }, even.scale, centers, lens, center)
 
   layout.pack(@edges, @resting.length, @detail_sizes, pin, (from, to) => {
     midpoint.warped(from, to, edge => {
@@ -267,7 +270,7 @@ fn Strip.pointer_anchor(self, pointer: Pointer, centers: [F64], lens: Lens) -> A
   alone = @pointed_edges(pointer, [pointer.original], lens)
   among = @pointed_edges(pointer, centers, lens)
   edges = Shifts { start: min(alone.start, among.start), end: max(alone.end, among.end) }
-  Anchor { pin: pointer.pin, edges }
+  Anchor { pin: pointer.pin, center: pointer.original, edges }
 }
 
 // Returns how far the edges of a pointer's item move, if the point under the pointer doesn't, and

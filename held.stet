@@ -24,7 +24,8 @@ fn Strip.held_anchor(self, pin: Pin, centers: [F64], lens: Lens, may_give_way: B
 
   even = @even()
   (before, after) = @sides_of(pin.item)
-  growth = @ordinary_growth(pin.item, @position_in(pin.item, 0.5), centers, lens)
+  center = @position_in(pin.item, 0.5)
+  growth = @ordinary_growth(pin.item, center, centers, lens)
   size = (after.start - before.end) * even.scale + growth
 
   (first, last) = @pixels_for(pin.item)
@@ -65,6 +66,7 @@ fn Strip.held_anchor(self, pin: Pin, centers: [F64], lens: Lens, may_give_way: B
 
   Anchor {
     pin: Pin { ..pin, pixel: if may_give_way { pixel + missed_by } else { pixel } },
+    center,
     edges: Shifts { start: drift, end: drift + growth },
   }
 }

@@ -1,8 +1,8 @@
 // Says how far a lens would move each original position if pixels could be split.
 //
-// The interest at a position is the falloff's height at its distance from the nearest focus. Some
-// of the pixels are shared out by interest, just enough to give each focus the lens's scale, and
-// the rest are shared evenly. Interest is added up by formula, so nothing here visits the items.
+// The interest at a position is the most that any focus's falloff gives it. Some of the pixels are
+// shared out by interest, just enough to give each focus the lens's scale, and the rest are shared
+// evenly. Interest is added up by formula, so nothing here visits the items.
 
 import ./falloff { Falloff, area_within }
 
@@ -42,35 +42,60 @@ pub data Shifts { start: F64 = 0.0, end: F64 = 0.0 }
 // How many more pixels the span has than at rest, or fewer if it's negative.
 pub fn Shifts.gained(self) -> F64 { @end - @start }
 
+// The kept item's focus, and the radius below which the other foci can't narrow its lens.
+data Kept { focus: F64, radius: F64 }
+
 // The interest around some foci, which are sorted original positions.
 type Interest {
   foci: [F64],
   falloff: read Falloff,
   radius: F64,
+  kept: Kept?,
   totals: List<F64>,  // The interest from the first focus up to each one.
 } where foci.size >= 1 and totals.size == foci.size
 
-fn Interest.new(foci: [F64], falloff: Falloff, radius: F64) -> Interest {
+fn Interest.new(foci: [F64], falloff: Falloff, radius: F64, kept: Kept?) -> Interest {
   require foci.size >= 1
 
   var totals = List.filled(foci.size, 0.0)
   for at in 1..foci.size {
     halfway = (foci[at] - foci[at - 1]) / 2.0
-    totals[at] = totals[at - 1] + 2.0 * radius_area(falloff, radius, halfway)
+    forward = area_from(foci[at - 1], halfway, falloff, radius, kept)
+    backward = area_from(foci[at], -halfway, falloff, radius, kept)
+    totals[at] = totals[at - 1] + (forward - backward)
   }
 
-  Interest { foci, falloff, radius, totals }
+  Interest { foci, falloff, radius, kept, totals }
 }
 
-fn radius_area(falloff: Falloff, radius: F64, distance: F64) -> F64 {
-  radius * area_within(falloff, distance / radius)
+// Returns the interest from a focus to an offset that has no nearer one. It's negative before it.
+fn area_from(focus: F64, offset: F64, falloff: Falloff, radius: F64, kept: Kept?) -> F64 {
+  if kept is some(wide) and wide.radius > radius {
+    // A falloff never rises, so the lens that gives more is the one that's fewer of its own radii
+    // away. That's this focus's as far as `lead`, and the kept item's beyond.
+    (apart, ratio) = (focus - wide.focus, radius / wide.radius)
+    is_outward = (apart < 0.0) == (offset < 0.0)
+    lead = apart.abs() * ratio / if is_outward { 1.0 - ratio } else { 1.0 + ratio }
+    if offset.abs() > lead {
+      turn = lead.copysign(offset)
+      beyond = lens_area(falloff, wide.radius, apart + offset)
+        - lens_area(falloff, wide.radius, apart + turn)
+      return lens_area(falloff, radius, turn) + beyond
+    }
+  }
+
+  lens_area(falloff, radius, offset)
+}
+
+fn lens_area(falloff: Falloff, radius: F64, offset: F64) -> F64 {
+  (radius * area_within(falloff, offset.abs() / radius)).copysign(offset)
 }
 
 // Returns the interest from the first focus up to a position, which is negative before that focus.
 fn Interest.up_to(self, position: F64) -> F64 {
   nearest = nearest_index(@foci, position)
-  offset = position - @foci[nearest]
-  @totals[nearest] + radius_area(@falloff, @radius, offset.abs()).copysign(offset)
+  focus = @foci[nearest]
+  @totals[nearest] + area_from(focus, position - focus, @falloff, @radius, @kept)
 }
 
 fn Interest.within(self, span: Span) -> F64 { @up_to(span.end) - @up_to(span.start) }
@@ -113,8 +138,16 @@ pub fn fillable_pixels(original: Span, resting_scale: F64, lens: Lens) -> F64 {
   original.size() * max(lens.scale - resting_scale, 0.0)
 }
 
-// `foci` are original positions.
-pub fn Warp.new(original: Span, ends: Shifts, resting_scale: F64, foci: [F64], lens: Lens) -> Warp {
+// `foci` are original positions. If the span is one side of a kept item, `kept_focus` is the one of
+// them that's on that item, and the others may narrow its lens only to half of the spare pixels.
+pub fn Warp.new(
+  original: Span,
+  ends: Shifts,
+  resting_scale: F64,
+  foci: [F64],
+  lens: Lens,
+  kept_focus: F64? = none,
+) -> Warp {
   proved require never_falls(foci)
   claim if ends.gained() == 0.0 and not magnifies(lens, resting_scale) { result.is_even() }
 
@@ -126,9 +159,14 @@ pub fn Warp.new(original: Span, ends: Shifts, resting_scale: F64, foci: [F64], l
   }
 
   // With this much interest, the foci have their scale and the spare pixels are all used.
-  affordable = min(spare / (lens.scale - resting_scale * lens.min_context), original.size())
-  radius = narrowed_radius(original, foci, lens, affordable)
-  interest = Interest.new(foci, lens.falloff, radius)
+  filling = spare / (lens.scale - resting_scale * lens.min_context)
+  affordable = min(filling, original.size())
+  kept = kept_focus.map(focus => {
+    Kept { focus, radius: narrowed_radius(original, [focus], lens, none, filling / 2.0) }
+  })
+
+  radius = narrowed_radius(original, foci, lens, kept, affordable)
+  interest = Interest.new(foci, lens.falloff, radius, kept)
   total = interest.within(original)
   if not (total > 0.0) { return Warp.even(original, ends) }  // A tiny radius has underflowed.
 
@@ -145,16 +183,18 @@ pub fn Warp.new(original: Span, ends: Shifts, resting_scale: F64, foci: [F64], l
 
 // Returns the lens's radius, or if that takes in too much interest, the least radius that takes in
 // all that's affordable.
-fn narrowed_radius(span: Span, foci: [F64], lens: Lens, affordable: F64) -> F64 {
+fn narrowed_radius(span: Span, foci: [F64], lens: Lens, kept: Kept?, affordable: F64) -> F64 {
   require foci.size >= 1
 
-  if Interest.new(foci, lens.falloff, lens.radius).within(span) <= affordable { return lens.radius }
+  if Interest.new(foci, lens.falloff, lens.radius, kept).within(span) <= affordable {
+    return lens.radius
+  }
 
   // Positive floats are in the same order as their bits, so this takes at most 63 steps.
   var low: u64 = 0, high = lens.radius.bits()
   while high - low > 1 {
     middle = low + (high - low) / 2
-    total = Interest.new(foci, lens.falloff, F64.from_bits(middle)).within(span)
+    total = Interest.new(foci, lens.falloff, F64.from_bits(middle), kept).within(span)
     if total > affordable { high = middle } else { low = middle }
   }
 

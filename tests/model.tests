@@ -51,20 +51,42 @@ fn Curve.height(self, d: F64) -> F64 {
   }
 }
 
-// Adds up each focus's interest, as far as halfway to any other. Distances are measured from that
-// focus, which keeps them exact however far along the strip it is.
-fn Plain.integral(self, from: F64, to: F64, radius: F64) -> F64 {
-  var total = 0.0
-  for at, center in @centers {
-    if @centers[..at].has(center) { continue }
+// One focus's lens.
+data Reach { center: F64, radius: F64 }
 
-    var low = from - center, high = to - center
-    for other in @centers {
-      if other < center { low = max(low, (other - center) / 2.0) }
-      if other > center { high = min(high, (other - center) / 2.0) }
+// Adds up each lens's interest, wherever no other gives more. Distances are measured from its
+// focus, which keeps them exact however far along the strip it is.
+fn Plain.integral(self, from: F64, to: F64, lenses: [Reach]) -> F64 {
+  var total = 0.0
+  for at, lens in lenses {
+    if lenses[..at].has(lens) { continue }
+
+    // A lens gives more where it's fewer of its own radii away. So it takes turns with a narrower
+    // one, which wins only around its own focus.
+    var low = from - lens.center, high = to - lens.center, lost = List<(F64, F64)>()
+    for other in lenses {
+      apart = other.center - lens.center
+      if other.radius == lens.radius {
+        if apart < 0.0 { low = max(low, apart / 2.0) }
+        if apart > 0.0 { high = min(high, apart / 2.0) }
+        continue
+      }
+
+      ties = [1.0, -1.0].map(sign => apart / (1.0 + sign * other.radius / lens.radius)).sorted()
+      if other.radius < lens.radius {
+        lost.push((ties[0], ties[1]))
+      } else {
+        low = max(low, ties[0])
+        high = min(high, ties[1])
+      }
     }
 
-    total += @curve.integral(low, high, radius)
+    for (start, end) in lost.sorted_by(span => span.0) {
+      total += @curve.integral(low, min(start, high), lens.radius)
+      low = max(low, end)
+    }
+
+    total += @curve.integral(low, high, lens.radius)
   }
 
   total
@@ -87,27 +109,62 @@ fn Curve.integral(self, from: F64, to: F64, radius: F64) -> F64 {
   total
 }
 
-// Returns how many of the `room` pixels come before each position. The scale is `context` where
-// there's no interest and the lens's scale at a focus, and `context` is whatever fills the room.
-// It's never below `least`.
-fn Plain.spread(self, positions: [F64], from: F64, to: F64, room: F64, least: F64) -> List<F64> {
-  resting = room / (to - from)
-  if @scale <= resting or @centers.is_empty() { return positions.map(x => (x - from) * resting) }
-
+// Returns the lens's radius, or less if that's too wide.
+fn Plain.narrowed(self, is_too_wide: fn(F64) -> Bool) -> F64 {
   var low = 0.0, high = @radius
   for _ in 0..200 {
     middle = (low + high) / 2.0
     if not (low < middle < high) { break }
-    needed = least * (to - from) + (@scale - least) * @integral(from, to, middle)
-    if needed > room { high = middle } else { low = middle }
+    if is_too_wide(middle) { high = middle } else { low = middle }
   }
 
-  lensed = @integral(from, to, high)
+  high
+}
+
+// Every focus has this radius, except that the kept one's has a floor.
+fn Plain.lenses(self, radius: F64, kept: Reach?) -> List<Reach> {
+  @centers.map(center => Reach {
+    center,
+    radius: if kept is some(floor) and floor.center == center {
+      max(radius, floor.radius)
+    } else {
+      radius
+    },
+  })
+}
+
+// Returns how many of the `room` pixels come before each position. The scale is `context` where
+// there's no interest and the lens's scale at a focus, and `context` is whatever fills the room.
+// It's never below `least`. The lens at `kept` isn't narrowed to less than half of what's spare.
+fn Plain.spread(
+  self,
+  positions: [F64],
+  from: F64,
+  to: F64,
+  room: F64,
+  least: F64,
+  kept: F64? = none,
+) -> List<F64> {
+  resting = room / (to - from)
+  if @scale <= resting or @centers.is_empty() { return positions.map(x => (x - from) * resting) }
+
+  spare = room - least * (to - from)
+  floor = kept.map(center => Reach {
+    center,
+    radius: @narrowed(
+      radius => (@scale - least) * @integral(from, to, [Reach { center, radius }]) > spare / 2.0
+    ),
+  })
+
+  shared =
+    @narrowed(radius => (@scale - least) * @integral(from, to, @lenses(radius, floor)) > spare)
+  lenses = @lenses(shared, floor)
+  lensed = @integral(from, to, lenses)
 
   // Within rounding error of the resting scale, the lens may cover everything and leave no context.
   rest = to - from - lensed
   context = if rest > 0.0 { (room - @scale * lensed) / rest } else { resting }
-  positions.map(x => context * (x - from) + (@scale - context) * @integral(from, x, high))
+  positions.map(x => context * (x - from) + (@scale - context) * @integral(from, x, lenses))
 }
 
 data Pointer { item: Int, pixel: F64, original: F64, anchor: F64 }
@@ -145,13 +202,14 @@ fn Plain.ordinary_size(self, base: [Int], length: Int, item: Int, center: F64) -
 }
 
 // The kept item runs from `start` to `end`, and no other item has any of its pixel.
-data Kept { item: Int, pixel: F64, start: F64, end: F64 }
+data Kept { item: Int, pixel: F64, center: F64, start: F64, end: F64 }
 
 fn Plain.edges_around(self, base: [Int], length: Int, kept: Kept) -> List<F64> {
-  Kept { item, pixel, start, end } = kept
+  Kept { item, pixel, center, start, end } = kept
   (edges, least, total) = (base_edges(base), @least(base, length), F64(base.sum()))
-  before = @spread(edges[1..item + 1], 0.0, edges[item], start, least)
-  after = @spread(edges[item + 1..base.size], edges[item + 1], total, F64(length) - end, least)
+  before = @spread(edges[1..item + 1], 0.0, edges[item], start, least, center)
+  after =
+    @spread(edges[item + 1..base.size], edges[item + 1], total, F64(length) - end, least, center)
   [0.0] + before.map(x => min(x, pixel)) + after.map(x => max(end + x, pixel + 1.0)) + [F64(length)]
 }
 
@@ -168,10 +226,11 @@ fn Plain.pointed(self, base: [Int], length: Int, pointer: Pointer) -> (F64, F64)
 }
 
 fn Plain.pointer_edges(self, base: [Int], length: Int, pointer: Pointer) -> List<F64> {
-  alone = @alone(pointer.original).pointed(base, length, pointer)
+  Pointer { item, pixel, original: center, .. } = pointer
+  alone = @alone(center).pointed(base, length, pointer)
   among = @pointed(base, length, pointer)
   (start, end) = (min(alone.0, among.0), max(alone.1, among.1))
-  @edges_around(base, length, Kept { item: pointer.item, pixel: pointer.pixel, start, end })
+  @edges_around(base, length, Kept { item, pixel, center, start, end })
 }
 
 // A hold needs a pixel for each side, and either a lens that magnifies or a bundle to leave.
@@ -194,7 +253,8 @@ fn Plain.held_edges(
   (length, total) = (F64(layout.length), F64(base.sum()))
   (base_before, base_after) = (edges[item], total - edges[item + 1])
   (least, most) = (length / total * @min_context, max(@scale, length / total))
-  size = @ordinary_size(base, layout.length, item, base_before + F64(base[item]) / 2.0)
+  center = base_before + F64(base[item]) / 2.0
+  size = @ordinary_size(base, layout.length, item, center)
 
   (first, last) = (min(base_before, 1.0), length - 1.0 - min(base_after, 1.0))
   wanted = F64(asked).clamp(first, last)
@@ -215,7 +275,7 @@ fn Plain.held_edges(
   expect low <= drawn_last and drawn_first <= high
   pixel = wanted.clamp(max(low, drawn_first), min(high, drawn_last))
 
-  @edges_around(base, layout.length, Kept { item, pixel, start, end: start + size })
+  @edges_around(base, layout.length, Kept { item, pixel, center, start, end: start + size })
 }
 
 pub fn focus_at(place: Place, base: [Int], length: Int) -> Focus {
@@ -327,6 +387,14 @@ test "many foci, in no order, give the plain version's layout" {
   if each(false, true) { foci.extend([:pointer(250), :position(3.0), :pointer(20)]) }
   plain = Plain { curve: :linear, scale: 2.0, radius: 25.0, min_context: 0.25 }
   expect_as_plain(List.filled(100, 10), 600, foci, plain)
+}
+
+test "narrowed foci within the kept item's lens give the plain version's layout" {
+  kept: Focus = each(:pointer(300), :held(140, 200))
+  near: List<Focus> = [:item(142), :item(147), :position(1503.0), :item(152), :item(156)]
+  far: List<Focus> = List.filled_by(each(0, 4, 20), at => :item(at * 61 % 300))
+  plain = Plain { curve: each(:linear, :dome), scale: 3.0, radius: 120.0, min_context: 0.25 }
+  expect_as_plain(List.filled(300, 10), 600, [kept] + near + far, plain)
 }
 
 test "extreme lenses and strips still keep the rules" {
