@@ -1,6 +1,8 @@
 // How the kept item, which is that of the first pointer or held focus, shares the room.
 import fisheye { Falloff, Focus, Layout, Lens, Strip, Tracker }
-import ./helpers { BaseSize, Length, base_sizes, long_table, own_slot }
+import ./helpers {
+  BaseSize, Length, base_sizes, long_table, own_slot, plain_item_under, reading_lens,
+}
 import ./model { Curve, Percent, Place, Setting, focus_at }
 import ./tracker { moved_to }
 
@@ -110,6 +112,27 @@ test "selecting doesn't hand the current item's room to small items beside it" {
   tracker.replace_others(rows_from(4, 2))
   expect_current(tracker, 2, 480, at_least: 485)
   expect tracker.layout.slots.all(slot => slot.first >= 2 or slot.size <= 10)
+}
+
+fn short_table(rows: Int) -> Strip { Strip.new(List.filled(rows, 20), 600, detail_sizes: [4, 12]) }
+
+test "the first and last rows of a short table are readable" {
+  var tracker = Tracker.new(short_table(100), reading_lens())
+  tracker.move_to(5)
+  expect_current(tracker, 0, 5, at_least: 17)
+  expect own_slot(tracker.layout, 0).start == 0
+
+  tracker.move_to(594)
+  expect_current(tracker, 99, 594, at_least: 17)
+}
+
+test "the row under the pointer is readable all the way down a short table" {
+  strip = short_table(each(40, 60, 100, 200, 300))
+  var tracker = Tracker.new(strip, reading_lens())
+  for pixel in 0..600 {
+    tracker.move_to(pixel)
+    expect_current(tracker, plain_item_under(strip.resting, pixel), pixel, at_least: 17)
+  }
 }
 
 test "other foci never make the kept item smaller" (
