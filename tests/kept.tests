@@ -3,7 +3,7 @@ import fisheye { Falloff, Focus, Layout, Lens, Strip, Tracker }
 import ./helpers {
   BaseSize, Length, base_sizes, long_table, own_slot, plain_item_under, reading_lens,
 }
-import ./model { Curve, Percent, Place, Setting, focus_at }
+import ./model { Curve, Percent, Place, Pointer, Setting, focus_at, plain_pointer }
 import ./tracker { moved_to }
 
 // How many pixels rounding may take from a size.
@@ -178,6 +178,24 @@ fn expect_no_smaller_among(tracker: Tracker, selections: [List<Focus>]) {
     var selected = copy tracker
     selected.replace_others(others)
     expect own_slot(selected.layout, item).size >= own_slot(tracker.layout, item).size - rounding
+  }
+}
+
+test "a pointer's item is never smaller than an ordinary focus at that point makes it" (
+  scene: Scene,
+  places: List<Place>,
+) {
+  (base, lens) = (scene.base(), scene.lens())
+  strip = Strip.new(base, scene.length())
+  scattered = places.first_items(3).map(place => focus_at(place, base, scene.length()))
+  ordinary = scattered.filter(focus => focus is :item(_) | :position(_))
+  for pixel in 0..scene.length() {
+    Pointer { item, original, .. } = plain_pointer(strip, base, pixel)
+    for others in [List<Focus>(), ordinary] {
+      pointed = own_slot(strip.magnify([Focus.pointer(pixel)] + others, lens), item)
+      unpinned = try strip.magnify([Focus.position(original)] + others, lens).slot_of(item)
+      expect pointed.has_pixel(pixel) and pointed.size >= unpinned.size - rounding
+    }
   }
 }
 

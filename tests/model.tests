@@ -167,9 +167,9 @@ fn Plain.spread(
   positions.map(x => context * (x - from) + (@scale - context) * @integral(from, x, lenses))
 }
 
-data Pointer { item: Int, pixel: F64, original: F64, anchor: F64 }
+pub data Pointer { item: Int, pixel: F64, original: F64, anchor: F64 }
 
-fn plain_pointer(strip: Strip, base: [Int], pixel: Int) -> Pointer {
+pub fn plain_pointer(strip: Strip, base: [Int], pixel: Int) -> Pointer {
   item = helpers.plain_item_under(strip.resting, pixel)
   slot = strip.resting.slots.first_where(each => each.has_pixel(pixel)) else panic("it's inside")
   along = (F64(pixel) + 0.5) / F64(strip.resting.length)
