@@ -18,6 +18,7 @@
 11. Replacing a tracker's other foci never changes the current item, the pointer's pixel or the lock.
 12. A list of foci that a tracker refuses changes nothing.
 13. Other foci never make the kept item, which is that of the first pointer or held focus, smaller by more than two pixels of rounding.
+14. Being near an end never makes a pointer's item smaller than an ordinary focus there would, beyond that rounding.
 
 ## Other rules that a user would notice
 - Items whose centers fall in the same pixel form a bundle, which is drawn one or two pixels wide. A tiny item between two large ones gets a pixel of its own, at their cost.
@@ -29,6 +30,7 @@
 - If the first held focus has no room, no later one stays put. That can only matter in two pixels.
 - A later held focus is at its item's center, even if a pointer at its pixel would pick that item. A later pointer stays where in its item it points.
 - Each side of the kept item is magnified in its own pixels. So near an end of the strip, the lens is narrower on that side, and a focus there may get little room.
+- Where a pointer's item has to grow, each side gives the same fraction of what it can still spare. The point under the pointer then moves within the item. Near an end, sizes can jump as the pointer crosses to the next item: the first of twelve 48-pixel icons, at scale 2, has 89 pixels with the pointer at 47, and 48 with it at 48.
 - A side starts at the kept item's edge, so that item's own pixels don't count toward its lens's half of the spare room.
 - Other foci lower the scale of the context, as far as `min_context`. So the kept item's neighbors may shrink a little even where its lens isn't narrowed.
 - The item that stays put always gets a whole pixel, at its neighbors' cost. So pointing at a bundle splits it, even when the lens magnifies nothing.

@@ -90,7 +90,7 @@ Only the first pointer or held focus stays put, and its item is the *kept item*.
 ## How foci share the room
 The room that can be spared is whatever `min_context` doesn't need. With no kept item, the lenses all narrow together until they fit in it.
 
-A kept item comes first. Other foci may enlarge it, but never make it smaller than it would be without them, apart from up to two pixels of rounding.
+A kept item comes first. Other foci may enlarge it, but never make it smaller than it would be without them, apart from up to two pixels of rounding. To that same rounding, a pointer's item has at least the size that an ordinary focus at that point gives it. So where one side is short of room, as near an end, it grows toward the other, and stays under the pointer.
 
 Each side of it is then laid out in its own pixels. There the lenses narrow together too, but the kept item's stops once it has half of the room that the side can spare, so it isn't narrowed if it needs less. The other foci share the rest, even if that bundles selected rows.
 

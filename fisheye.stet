@@ -262,7 +262,8 @@ fn Strip.magnify_around(self, anchor: Anchor, centers: [F64], lens: Lens) -> Lay
   })
 }
 
-// Other foci may push either edge of a pointer's item further out, but never pull it in.
+// Other foci may push either edge of a pointer's item further out, but never pull it in. If it's
+// still smaller than an ordinary focus would make it, as near an end, it grows toward the room.
 fn Strip.pointer_anchor(self, pointer: Pointer, centers: [F64], lens: Lens) -> Anchor {
   require 0 <= pointer.pin.item < @edges.size - 1, 0 <= pointer.pin.pixel < @resting.length
   proved require warp.never_falls(centers)
@@ -270,7 +271,29 @@ fn Strip.pointer_anchor(self, pointer: Pointer, centers: [F64], lens: Lens) -> A
   alone = @pointed_edges(pointer, [pointer.original], lens)
   among = @pointed_edges(pointer, centers, lens)
   edges = Shifts { start: min(alone.start, among.start), end: max(alone.end, among.end) }
-  Anchor { pin: pointer.pin, center: pointer.original, edges }
+  growth = @ordinary_growth(pointer.pin.item, pointer.original, centers, lens)
+  Anchor {
+    pin: pointer.pin,
+    center: pointer.original,
+    edges: @grown(pointer.pin.item, edges, growth, lens),
+  }
+}
+
+// Moves an item's edges out until it has gained `growth` pixels. Each side gives the same fraction
+// of what it can still spare.
+fn Strip.grown(self, item: Int, edges: Shifts, growth: F64, lens: Lens) -> Shifts {
+  require 0 <= item < @edges.size - 1
+
+  (before, after) = @sides_of(item)
+  spare_before = warp.spare_pixels(before, @even().scale, lens) + edges.start
+  spare_after = warp.spare_pixels(after, @even().scale, lens) - edges.end
+  (missing, spare) = (growth - edges.gained(), spare_before + spare_after)
+  if not (missing > 0.0 and spare > 0.0) { return edges }
+
+  Shifts {
+    start: edges.start - missing * (spare_before / spare),
+    end: edges.end + missing * (spare_after / spare),
+  }
 }
 
 // Returns how far the edges of a pointer's item move, if the point under the pointer doesn't, and

@@ -229,7 +229,19 @@ fn Plain.pointer_edges(self, base: [Int], length: Int, pointer: Pointer) -> List
   Pointer { item, pixel, original: center, .. } = pointer
   alone = @alone(center).pointed(base, length, pointer)
   among = @pointed(base, length, pointer)
-  (start, end) = (min(alone.0, among.0), max(alone.1, among.1))
+  var start = min(alone.0, among.0), end = max(alone.1, among.1)
+
+  // To grow, it moves both edges the same part of the way to where they'd leave only the context.
+  least = @least(base, length)
+  (lowest, highest) =
+    (least * F64(base[..item].sum()), F64(length) - least * F64(base[item + 1..].sum()))
+  size = min(@ordinary_size(base, length, item, center), highest - lowest)
+  if size > end - start {
+    part = (size - (end - start)) / (highest - lowest - (end - start))
+    start += part * (lowest - start)
+    end += part * (highest - end)
+  }
+
   @edges_around(base, length, Kept { item, pixel, center, start, end })
 }
 

@@ -42,13 +42,18 @@ test "the row under the pointer is readable all the way down a long table" {
   }
 }
 
-test "icons don't jump as the pointer slides along a bar" {
+// The two icons at each end are larger than the room on that side of the pointer. So they reach
+// past it, and have to shrink back when it comes to the next icon.
+test "icons don't jump as the pointer slides along a bar, except between those at an end" {
   strip = Strip.new(List.filled(12, 48), 576)
   lens = Lens { scale: 2.0, radius: 120.0 }
   for pixel in 1..576 {
     before = sizes(strip.magnify([:pointer(pixel - 1)], lens))
     after = sizes(strip.magnify([:pointer(pixel)], lens))
     expect before.size == 12 and after.size == 12
+    expect after[pixel / 48] >= 87
+    if pixel is 48 | 96 | 480 | 528 { continue }
+
     for icon in 0..12 { expect (after[icon] - before[icon]).abs() <= 3 }
   }
 }
