@@ -141,6 +141,32 @@ test "the lens comes to a current row that deselecting would bundle, and stays t
   expect_layout_of(tracker, [:held(80_000, 490), :item(80_000)])
 }
 
+test "the lens comes to a current row that deselecting would cost its detail" {
+  var tracker = with_selected(50_086)
+  tracker.move_to(300)
+  tracker.lock()
+  tracker.move_to(346)
+  expect_layout_of(tracker, [:pointer(300), :item(50_086)])
+
+  tracker.replace_others([])
+  expect_readable(tracker, 50_086, 346)
+  expect_row(tracker, 50_086, size: 20, start: 335)
+  expect_layout_of(tracker, [:held(50_086, 346)])
+}
+
+test "a tracker with no lens of its own gets one for a current row that would lose detail" {
+  var tracker = Tracker.new(long_table(), reading_lens(), [:item(80_000), :item(80_003)])
+  tracker.lock()
+  tracker.move_to(405)
+  expect_layout_of(tracker, [:item(80_000), :item(80_003)])
+  shrunk = own_slot(long_table().magnify([:item(80_003)], reading_lens()), 80_000)
+  expect shrunk.has_pixel(405) and shrunk.detail == 1
+
+  tracker.replace_others([:item(80_003)])
+  expect_readable(tracker, 80_000, 405)
+  expect_layout_of(tracker, [:held(80_000, 405), :item(80_003)])
+}
+
 test "a tracker that was locked before its first move gets a lens only when it needs one" {
   var tracker = with_selected(80_000)
   tracker.lock()
