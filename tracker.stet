@@ -126,6 +126,14 @@ pub fn Tracker.replace_others(edit self, others: [Focus]) fails FocusOutside {
     layout.keeps_pin(@layout.slots, pin.item, pin.pixel)
   }
 
+  // The current item never loses detail while the lens is elsewhere, and a lens that comes to it
+  // holds it under the pointer.
+  claim if @pointer is some(pin) and @own?.pin.item != pin.item {
+    (@layout.slot_of(pin.item)?.detail else 0) >= ((old @layout).slot_of(pin.item)?.detail else 0)
+  }
+
+  claim @own == old @own or (@pointer is some(pin) and @own == Hold { pin, may_give_way: false })
+
   if others == @others { return }
 
   // They're checked without the tracker's own focus, so that a failure has the caller's index.

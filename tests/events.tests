@@ -93,6 +93,17 @@ fn is_alone_over(layout: Layout, item: Int, pixel: Int) -> Bool {
   layout.slots.any(slot => slot.first == item and slot.count == 1 and slot.has_pixel(pixel))
 }
 
+// Whether an item has less detail in `after`, while the tracker's lens isn't on it.
+fn Expected.fades(self, item: Int, before: Layout, after: Layout) -> Bool {
+  has_lens = @own.any(focus => match focus {
+    :pointer(pixel) => plain_item_under(@strip.resting, pixel) == item
+    :held(held, _) => held == item
+    else => false
+  })
+
+  not has_lens and (after.slot_of(item)?.detail else 0) < (before.slot_of(item)?.detail else 0)
+}
+
 fn Expected.replace_others(edit self, edit tracker: Tracker, others: [Focus]) {
   before = @layout
   tracker.replace_others(others)
@@ -107,10 +118,12 @@ fn Expected.replace_others(edit self, edit tracker: Tracker, others: [Focus]) {
     } else {
       @hold_firmly(tracker, item, pixel)
     }
-  } else if is_alone_over(before, item, pixel) and not is_alone_over(@layout, item, pixel) {
+  } else if (is_alone_over(before, item, pixel) and not is_alone_over(@layout, item, pixel))
+      or @fades(item, before, @layout) {
     @hold_firmly(tracker, item, pixel)
   }
 
+  expect not @fades(item, before, tracker.layout)
   if is_alone_over(before, item, pixel) { expect is_alone_over(tracker.layout, item, pixel) }
 }
 
