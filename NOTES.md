@@ -1,8 +1,7 @@
 # Notes
 
 ## Open questions about the spec
-- **When does replacing the foci need to move a tracker's own lens?** We say only when the current item was alone under the pointer and would no longer be, which rules 4, 8 and 9 forbid. It's then held at the pointer's pixel, as by a locked move, and the lens stays there through later lists. So a deselected row that's still alone under the pointer may shrink and lose detail.
-- **May a new list make a stepped item give way?** We say not if it's alone under the pointer, by rule 4, even where that stretches one side beyond the lens's scale. One that has already given way goes on doing so.
+- **Does a tracker with no lens yet count as having its lens on another item?** We say yes. So if it was locked before its first move, and a new list would lower the current item's detail level, that item is held too.
 
 ## Rules that must always hold
 1. The sizes add up to exactly the length that I gave, with no gap or overlap.
@@ -39,6 +38,8 @@
 - A held item's pixel is as far through it as that pixel is along the strip. Where a side can't allow that, the item slides over the pixel before the pixel gives way.
 - Where a locked move would have had to give way, the sides are squeezed or stretched instead. The first or last item then has to reach from its end of the strip to the pointer, even if that's larger than the lens would make it.
 - A strip's highest detail level is its number of detail sizes. So if it has none, a locked move onto any item that's alone leaves the layout as it is.
+- A lens that new foci bring to the current item stays there through later lists. If they'd only shrink that item within its detail level, the lens doesn't come.
+- New foci never make a stepped item give way if it's alone under the pointer, even where that stretches one side beyond the lens's scale. One that has already given way goes on doing so.
 - A tracker that's locked before its first move picks from the layout of the other foci. It has no lens of its own until an event has to place one.
 - `min_context` holds before rounding to whole pixels. At 1, it leaves the lens no room, so that magnifies nothing.
 - `Falloff.of_curve` looks at its function at 257 evenly spaced distances, and joins them with straight lines. It takes a rise, or a dip below 0, of up to a trillionth of the first height for rounding, and levels it. `of_heights` takes its numbers as they are.

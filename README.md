@@ -118,7 +118,7 @@ A move to the pixel that the pointer is already on changes nothing. A move outsi
 
 Giving `replace_others` the list that it already has changes nothing. A list with a focus outside the strip fails with `FocusOutside`, which names the first such by its place in your list, and changes nothing.
 
-New foci leave the tracker's own lens where it is, even if a locked move has taken the pointer elsewhere, though items may shift to make room for them. The one exception is a current item that was alone under the pointer and would no longer be, such as a distant row that you deselect. That item is held at the pointer's pixel, as by a locked move.
+New foci leave the tracker's own lens where it is, even if a locked move has taken the pointer elsewhere, though items may shift to make room for them. There are two exceptions, as when you deselect the row that you're on: the current item was alone under the pointer and would no longer be, or it doesn't have the lens and would drop to a lower detail level. That item is then held at the pointer's pixel, as by a locked move.
 
 ## What you get
 A layout's `slots` are in order, and each shows one item or one bundle.
@@ -166,7 +166,7 @@ For a tracker, after any events:
 - After a move to a new pixel, the current item is drawn there. If the tracker is locked, that item was drawn there before the move too. If not, it's one that the resting layout draws there.
 - A step changes the current item by just that many, stopping at the ends, and leaves the pointer's pixel alone. So steps of one reach every item in order. That the item comes to the pointer is only tested.
 - A move fails just outside the strip. A refused move, a move to the pointer's own pixel and a step that changes no item all change nothing.
-- Replacing the other foci never changes the current item, the pointer's pixel or the lock. If the current item was alone under the pointer, it still is.
+- Replacing the other foci never changes the current item, the pointer's pixel or the lock. If the current item was alone under the pointer, it still is. Its detail level doesn't fall unless the tracker's own lens is on it afterwards.
 - `replace_others` refuses a list just if a focus is outside the strip, and names the first such. A refused list, or the one that the tracker already has, changes nothing.
 - If `replace_others` accepts a list, the tracker keeps it, and no other event changes it. That the layout shows those foci, and that the tracker's own lens stays where it is, is only tested.
 

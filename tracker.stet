@@ -110,7 +110,7 @@ pub fn Tracker.lock(edit self) { @is_locked = true }
 pub fn Tracker.unlock(edit self) { @is_locked = false }
 
 // Replaces the other foci, as when the selection changes. The tracker's own lens stays where it is,
-// unless that would take the current item from under the pointer, or bundle it.
+// unless that would take the current item from under the pointer, bundle it or cost it detail.
 pub fn Tracker.replace_others(edit self, others: [Focus]) fails FocusOutside {
   claim succeeds == others.all(focus => @strip.is_inside(focus))
   claim if fails FocusOutside { index } {
@@ -141,11 +141,23 @@ pub fn Tracker.replace_others(edit self, others: [Focus]) fails FocusOutside {
   @others = others
 
   next = @layout_with(@own)
-  if @pointer is some(pin) and is_alone_at(@layout, pin) and not is_alone_at(next, pin) {
+  if @pointer is some(pin) and (@would_slip(pin, next) or @would_fade(pin.item, next)) {
     @hold(pin, may_give_way: false)
   } else {
     @layout = next
   }
+}
+
+fn Tracker.would_slip(self, pin: Pin, next: Layout) -> Bool {
+  is_alone_at(@layout, pin) and not is_alone_at(next, pin)
+}
+
+// Whether an item that doesn't have the lens would lose detail.
+fn Tracker.would_fade(self, item: Int, next: Layout) -> Bool {
+  @own?.pin.item != item
+    and @layout.slot_of(item) is some(before)
+    and next.slot_of(item) is some(after)
+    and after.detail < before.detail
 }
 
 fn is_alone_at(drawn: Layout, pin: Pin) -> Bool {
