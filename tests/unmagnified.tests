@@ -1,0 +1,45 @@
+// A tracker whose lens magnifies nothing.
+import fisheye { Layout, Lens, Strip, Tracker }
+import ./helpers { own_slot, reading_lens }
+
+// No item is more than three pixels from where it rests, or larger than rounding could make it.
+fn expect_near_rest(layout: Layout, resting: Layout) {
+  for slot in layout.slots {
+    // The items between a bundle's ends rest between them too.
+    for item in [slot.first, slot.first + slot.count - 1] {
+      rests = resting.slot_of(item) else panic("it's an item")
+      expect (slot.start - rests.start).abs() <= 3
+      expect (slot.start + slot.size - rests.start - rests.size).abs() <= 3
+      expect slot.size <= if slot.is_bundle() { 2 } else { rests.size + 2 }
+    }
+  }
+}
+
+test "a slow locked pointer doesn't enlarge or slide the rows" {
+  strip = Strip.new(List.filled(700, 20), 600, detail_sizes: [4, 12])
+  lens = each(Lens { ..reading_lens(), min_context: 1.0 }, Lens { ..reading_lens(), scale: 0.04 })
+  var tracker = Tracker.new(strip, lens)
+  tracker.move_to(300)
+  tracker.lock()
+  for pixel in reverse 100..300 {
+    tracker.move_to(pixel)
+    expect tracker.layout.slots.all(slot => slot.detail == 0)
+    expect_near_rest(tracker.layout, strip.resting)
+  }
+
+  expect tracker.current() is some(row) and 113 <= row <= 121
+}
+
+// Each move splits the bundle, and pushes the rest of it on to the next pixel.
+test "a slow locked pointer doesn't push a large bundle along in front of it" {
+  strip = Strip.new([100_000] + List.filled(1000, 1) + [100_000], 41, detail_sizes: [4, 12])
+  var tracker = Tracker.new(strip, Lens { scale: 1e-6, radius: 100.0 })
+  tracker.lock()
+  direction = each(-1, 1)
+  for moves in 0..15 {
+    pixel = 20 + direction * moves
+    tracker.move_to(pixel)
+    expect own_slot(tracker.layout, try tracker.current()).has_pixel(pixel)
+    expect_near_rest(tracker.layout, strip.resting)
+  }
+}
