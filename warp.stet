@@ -149,7 +149,7 @@ pub fn Warp.new(
   kept_focus: F64? = none,
 ) -> Warp {
   proved require never_falls(foci)
-  claim if ends.gained() == 0.0 and not magnifies(lens, resting_scale) { result.is_even() }
+  claim if not magnifies(lens, resting_scale) { result.is_even() }
 
   gained = ends.gained()
   even_scale = resting_scale + gained / original.size()

@@ -1,6 +1,7 @@
 // A tracker whose lens magnifies nothing.
 import fisheye { Layout, Lens, Strip, Tracker }
-import ./helpers { own_slot, reading_lens }
+import ./helpers { BaseSize, Length, base_sizes, own_slot, reading_lens }
+import ./model { Percent, Place, Setting, focus_at }
 
 // No item is more than three pixels from where it rests, or larger than rounding could make it.
 fn expect_near_rest(layout: Layout, resting: Layout) {
@@ -41,5 +42,59 @@ test "a slow locked pointer doesn't push a large bundle along in front of it" {
     tracker.move_to(pixel)
     expect own_slot(tracker.layout, try tracker.current()).has_pixel(pixel)
     expect_near_rest(tracker.layout, strip.resting)
+  }
+}
+
+type Run = Int where 1 <= it <= 100
+type Stride = Int where -3 <= it <= 3
+type Moves = Int where 1 <= it <= 40
+
+// A sweep is many small moves in one direction.
+type Event =
+  | jump(Percent)
+  | sweep(Stride, Moves)
+  | step(Stride)
+  | lock
+  | unlock
+  | replace(List<Place>)
+
+test "under a lens that magnifies nothing, items stay near rest through any events" (
+  first: BaseSize,
+  runs: List<(BaseSize, Run)>,
+  length: Length,
+  weakness: Setting,
+  reach: Setting,
+  is_off_by_scale: Bool,
+  events: List<Event>,
+) {
+  base = base_sizes(first, runs.flat_map(((size, run)) => List.filled(run, size)))
+  strip = Strip.new(base, length, detail_sizes: [4, 12])
+  resting_scale = F64(length) / F64(base.sum())
+  var tracker = Tracker.new(
+    strip,
+    if is_off_by_scale {
+      Lens { scale: resting_scale / F64(weakness), radius: F64(reach) }
+    } else {
+      Lens { scale: resting_scale * F64(weakness), radius: F64(reach), min_context: 1.0 }
+    },
+  )
+
+  var pixel = length / 2
+  tracker.lock()
+  for event in events {
+    for _ in 0..if event is :sweep(_, moves) { Int(moves) } else { 1 } {
+      match event {
+        :jump(percent) => pixel = (length - 1) * percent / 100
+        :sweep(stride, _) => pixel = (pixel + stride).clamp(0, length - 1)
+        :step(by) => tracker.step(by)
+        :lock => tracker.lock()
+        :unlock => tracker.unlock()
+        :replace(places) =>
+          tracker.replace_others(places.map(place => focus_at(place, base, length)))
+      }
+
+      if event is :jump(_) | :sweep(_, _) { tracker.move_to(pixel) }
+      expect_near_rest(tracker.layout, strip.resting)
+    }
   }
 }
