@@ -2,6 +2,7 @@
 
 ## Open questions about the spec
 - **Does a tracker with no lens yet count as having its lens on another item?** We say yes. So if it was locked before its first move, and a new list would lower the current item's detail level, that item is held too.
+- **Under a lens that magnifies nothing, may a locked move pick another item of a bundle than a pointer would?** We say yes, but only where the usual pick would push an item more than three pixels from where it rests. Otherwise a slow pointer would push a large bundle along in front of it, halving it at each pixel.
 
 ## Rules that must always hold
 1. The sizes add up to exactly the length that I gave, with no gap or overlap.
@@ -18,6 +19,7 @@
 12. A list of foci that a tracker refuses changes nothing.
 13. Other foci never make the kept item, which is that of the first pointer or held focus, smaller by more than two pixels of rounding.
 14. Being near an end never makes a pointer's item smaller than an ordinary focus there would, beyond that rounding.
+15. A lens that magnifies nothing enlarges nothing, beyond that rounding, after any events.
 
 ## Other rules that a user would notice
 - Items whose centers fall in the same pixel form a bundle, which is drawn one or two pixels wide. A tiny item between two large ones gets a pixel of its own, at their cost.
@@ -36,7 +38,7 @@
 - An item of a pixel or more is bundled only when it shares a pixel with a smaller neighbor, or loses part of one to the item that stays put. Pointing at the first of 0.1, 1.2, 1.2 and 0.5 pixels bundles the two large ones.
 - A held item has the size that an ordinary focus gives it, so it's less than its base size times the scale if it's wide for the radius, or the lens has to narrow even without the other foci. It isn't stretched to let its pixel give way less.
 - A held item's pixel is as far through it as that pixel is along the strip. Where a side can't allow that, the item slides over the pixel before the pixel gives way.
-- Where a locked move would have had to give way, the sides are squeezed or stretched instead. The first or last item then has to reach from its end of the strip to the pointer, even if that's larger than the lens would make it.
+- Where a locked move would have had to give way, the sides are squeezed or stretched instead. The first or last item then has to reach from its end of the strip to the pointer, even if that's larger than the lens would make it. Under a lens that magnifies nothing, no side is squeezed, and the items in the way are pushed into the next pixel.
 - A strip's highest detail level is its number of detail sizes. So if it has none, a locked move onto any item that's alone leaves the layout as it is.
 - A lens that new foci bring to the current item stays there through later lists. If they'd only shrink that item within its detail level, the lens doesn't come.
 - New foci never make a stepped item give way if it's alone under the pointer, even where that stretches one side beyond the lens's scale. One that has already given way goes on doing so.

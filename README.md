@@ -116,6 +116,8 @@ The last two are judged before rounding, and mean that a lens that magnifies not
 
 A move to the pixel that the pointer is already on changes nothing. A move outside the strip fails with `PixelOutside`, and changes nothing.
 
+Under a lens that magnifies nothing, every item stays within three pixels of where it rests, however the pointer moves. Where the usual pick from a bundle would push an item further than that, a locked move picks the one in the bundle that rests nearest the pointer.
+
 Giving `replace_others` the list that it already has changes nothing. A list with a focus outside the strip fails with `FocusOutside`, which names the first such by its place in your list, and changes nothing.
 
 New foci leave the tracker's own lens where it is, even if a locked move has taken the pointer elsewhere, though items may shift to make room for them. There are two exceptions, as when you deselect the row that you're on: the current item was alone under the pointer and would no longer be, or it doesn't have the lens and would drop to a lower detail level. That item is then held at the pointer's pixel, as by a locked move.

@@ -9,6 +9,9 @@ PixelOutside is Shown {
   fn text(self) -> Text { "pixel {@pixel} is outside the strip" }
 }
 
+// How many pixels an item may be from where it rests, under a lens that magnifies nothing.
+const max_slide = 3
+
 // A tracker's own focus. That covers a pointer too, which is the same as holding the item it picks.
 data Hold { pin: Pin, may_give_way: Bool }
 
@@ -72,13 +75,39 @@ pub fn Tracker.move_to(edit self, pixel: Int) fails PixelOutside {
 
   if @pointer?.pixel == pixel { return }
 
-  picked = if @is_locked { layout.item_under(@layout, pixel) } else { @strip.item_under(pixel) }
+  picked = if @is_locked { @locked_pick(pixel) } else { @strip.item_under(pixel) }
   item = picked else fail PixelOutside { pixel }
   if not @is_locked or @needs_lens(item) {
     @hold(Pin { item, pixel }, may_give_way: false)
   } else {
     @pointer = Pin { item, pixel }
   }
+}
+
+// Returns the item that a locked move picks from what's drawn, or none outside the strip.
+//
+// Holding an item pushes the rest of its bundle a pixel on, where the next move may split it again.
+// Under a lens that magnifies nothing, that ends by picking the one that rests nearest the pointer.
+fn Tracker.locked_pick(self, pixel: Int) -> Int? {
+  claim (result is not none) == (0 <= pixel < @layout.length)
+  claim if result is some(item) { draws_at(@layout, item, pixel) }
+
+  item = try layout.item_under(@layout, pixel)
+  slot = try @layout.slot_at(pixel)
+  if warp.magnifies(@lens, @strip.even().scale) or not slot.is_bundle() { return item }
+
+  held = @layout_with(Hold { pin: Pin { item, pixel }, may_give_way: false })
+  if held.slots.all(each => @strip.is_near_rest(each)) { return item }
+  (try @strip.item_under(pixel)).clamp(slot.first, slot.first + slot.count - 1)
+}
+
+// Whether both edges of a slot are near those that its items have at rest.
+fn Strip.is_near_rest(self, slot: Slot) -> Bool {
+  [slot.first, slot.first + slot.count - 1].all(item => {
+    @resting.slot_of(item) is some(rests)
+      and (slot.start - rests.start).abs() <= max_slide
+      and (slot.start + slot.size - rests.start - rests.size).abs() <= max_slide
+  })
 }
 
 // Whether a locked move onto an item has to bring the lens to it.

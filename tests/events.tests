@@ -43,7 +43,12 @@ fn Expected.move_to(edit self, edit tracker: Tracker, pixel: Int) {
   tracker.move_to(pixel)
   if @pixel == pixel { return }
 
-  item = plain_item_under(if @is_locked { @layout } else { @strip.resting }, pixel)
+  item = if @is_locked {
+    @locked_pick(tracker, pixel)
+  } else {
+    plain_item_under(@strip.resting, pixel)
+  }
+
   slot = @layout.slot_of(item) else panic("it's an item")
   if not @is_locked {
     @focus_on(:pointer(pixel))
@@ -53,6 +58,22 @@ fn Expected.move_to(edit self, edit tracker: Tracker, pixel: Int) {
 
   @pixel = pixel
   @item = item
+}
+
+fn Expected.magnifies(self) -> Bool {
+  @lens.scale > F64(@layout.length) / F64(@layout.base_total) and @lens.min_context < 1.0
+}
+
+// A lens that magnifies nothing may have to pass over an item that's two or more pixels from rest.
+// Only the tracker can say whether holding it would have taken another beyond three.
+fn Expected.locked_pick(self, tracker: Tracker, pixel: Int) -> Int {
+  usual = plain_item_under(@layout, pixel)
+  rests = @strip.resting.slot_of(usual) else panic("it's an item")
+  is_astray = max(pixel - rests.start, rests.start + rests.size - 1 - pixel) >= 2
+  if @magnifies() or not is_astray or tracker.current() == usual { return usual }
+
+  slot = @layout.slot_at(pixel) else panic("it's inside the strip")
+  plain_item_under(@strip.resting, pixel).clamp(slot.first, slot.first + slot.count - 1)
 }
 
 fn Expected.focus_on(edit self, focus: Focus) {

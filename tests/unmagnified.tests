@@ -45,6 +45,16 @@ test "a slow locked pointer doesn't push a large bundle along in front of it" {
   }
 }
 
+test "a tiny item that a slow locked pointer has pushed three pixels along still has only one" {
+  strip = Strip.new(List.filled(12, 1) + [566], 5)
+  var tracker = Tracker.new(strip, Lens { scale: 1e-6, radius: 1.0 })
+  tracker.lock()
+  for pixel in 0..=3 { tracker.move_to(pixel) }
+
+  slot = own_slot(tracker.layout, 11)
+  expect tracker.current() == 11 and slot.start == 3 and slot.size == 1
+}
+
 type Run = Int where 1 <= it <= 100
 type Stride = Int where -3 <= it <= 3
 type Moves = Int where 1 <= it <= 40
