@@ -45,6 +45,10 @@ pub fn Shifts.gained(self) -> F64 { @end - @start }
 // The kept item's focus, and the radius below which the other foci can't narrow its lens.
 data Kept { focus: F64, radius: F64 }
 
+fn Kept.reaches(self, from: F64, to: F64) -> Bool {
+  from - @focus < @radius and @focus - to < @radius
+}
+
 // The interest around some foci, which are sorted original positions.
 type Interest {
   foci: [F64],
@@ -57,45 +61,78 @@ type Interest {
 fn Interest.new(foci: [F64], falloff: Falloff, radius: F64, kept: Kept?) -> Interest {
   require foci.size >= 1
 
-  var totals = List.filled(foci.size, 0.0)
-  for at in 1..foci.size {
-    halfway = (foci[at] - foci[at - 1]) / 2.0
-    forward = area_from(foci[at - 1], halfway, falloff, radius, kept)
-    backward = area_from(foci[at], -halfway, falloff, radius, kept)
-    totals[at] = totals[at - 1] + (forward - backward)
+  var interest = Interest { foci, falloff, radius, kept, totals: List.filled(foci.size, 0.0) }
+  interest.set_radius(radius)
+  interest
+}
+
+fn Interest.set_radius(edit self, radius: F64) {
+  @radius = radius
+  var total = 0.0
+  for at in 1..@foci.size {
+    (low, high) = (@foci[at - 1], @foci[at])
+    halfway = (high - low) / 2.0
+
+    // Most gaps are out of the kept lens's reach, and their two halves are alike.
+    total += if @kept is some(kept) and kept.reaches(low, high) {
+      @area_from(low, halfway) - @area_from(high, -halfway)
+    } else {
+      2.0 * radius_area(@falloff, radius, halfway)
+    }
+
+    @totals[at] = total
+  }
+}
+
+// If it takes in too much of a span, narrows it to the least radius that takes in all that's
+// affordable.
+fn Interest.narrow(edit self, span: Span, affordable: F64) {
+  if @within(span) <= affordable { return }
+
+  // Positive floats are in the same order as their bits, so this takes at most 63 steps.
+  var low: u64 = 0, high = @radius.bits()
+  while high - low > 1 {
+    middle = low + (high - low) / 2
+    @set_radius(F64.from_bits(middle))
+    if @within(span) > affordable { high = middle } else { low = middle }
   }
 
-  Interest { foci, falloff, radius, kept, totals }
+  @set_radius(F64.from_bits(high))
 }
 
 // Returns the interest from a focus to an offset that has no nearer one. It's negative before it.
-fn area_from(focus: F64, offset: F64, falloff: Falloff, radius: F64, kept: Kept?) -> F64 {
-  if kept is some(wide) and wide.radius > radius {
+fn Interest.area_from(self, focus: F64, offset: F64) -> F64 {
+  if @kept is some(kept) and kept.radius > @radius {
     // A falloff never rises, so the lens that gives more is the one that's fewer of its own radii
     // away. That's this focus's as far as `lead`, and the kept item's beyond.
-    (apart, ratio) = (focus - wide.focus, radius / wide.radius)
+    (apart, ratio) = (focus - kept.focus, @radius / kept.radius)
     is_outward = (apart < 0.0) == (offset < 0.0)
     lead = apart.abs() * ratio / if is_outward { 1.0 - ratio } else { 1.0 + ratio }
     if offset.abs() > lead {
       turn = lead.copysign(offset)
-      beyond = lens_area(falloff, wide.radius, apart + offset)
-        - lens_area(falloff, wide.radius, apart + turn)
-      return lens_area(falloff, radius, turn) + beyond
+      return signed_area(@falloff, @radius, turn) + (
+        signed_area(@falloff, kept.radius, apart + offset)
+          - signed_area(@falloff, kept.radius, apart + turn)
+      )
     }
   }
 
-  lens_area(falloff, radius, offset)
+  signed_area(@falloff, @radius, offset)
 }
 
-fn lens_area(falloff: Falloff, radius: F64, offset: F64) -> F64 {
-  (radius * area_within(falloff, offset.abs() / radius)).copysign(offset)
+fn signed_area(falloff: Falloff, radius: F64, offset: F64) -> F64 {
+  radius_area(falloff, radius, offset.abs()).copysign(offset)
+}
+
+fn radius_area(falloff: Falloff, radius: F64, distance: F64) -> F64 {
+  radius * area_within(falloff, distance / radius)
 }
 
 // Returns the interest from the first focus up to a position, which is negative before that focus.
 fn Interest.up_to(self, position: F64) -> F64 {
   nearest = nearest_index(@foci, position)
   focus = @foci[nearest]
-  @totals[nearest] + area_from(focus, position - focus, @falloff, @radius, @kept)
+  @totals[nearest] + @area_from(focus, position - focus)
 }
 
 fn Interest.within(self, span: Span) -> F64 { @up_to(span.end) - @up_to(span.start) }
@@ -176,12 +213,9 @@ pub fn Warp.new(
   // With this much interest, the foci have their scale and the spare pixels are all used.
   filling = spare / (lens.scale - resting_scale * lens.min_context)
   affordable = min(filling, original.size())
-  kept = kept_focus.map(focus => {
-    Kept { focus, radius: narrowed_radius(original, [focus], lens, none, filling / 2.0) }
-  })
-
-  radius = narrowed_radius(original, foci, lens, kept, affordable)
-  interest = Interest.new(foci, lens.falloff, radius, kept)
+  kept = kept_focus.map(focus => kept_lens(original, focus, lens, filling / 2.0))
+  var interest = Interest.new(foci_near(original, foci), lens.falloff, lens.radius, kept)
+  interest.narrow(original, affordable)
   total = interest.within(original)
   if not (total > 0.0) { return Warp.even(original, ends) }  // A tiny radius has underflowed.
 
@@ -196,24 +230,21 @@ pub fn Warp.new(
   Warp { original, ends, bulge }
 }
 
-// Returns the lens's radius, or if that takes in too much interest, the least radius that takes in
-// all that's affordable.
-fn narrowed_radius(span: Span, foci: [F64], lens: Lens, kept: Kept?, affordable: F64) -> F64 {
+// Returns the foci in a span, and the next on each side. No other is nearest to any part of it.
+fn foci_near(span: Span, foci: [F64]) -> [F64] {
   require foci.size >= 1
+  claim result.size >= 1
 
-  if Interest.new(foci, lens.falloff, lens.radius, kept).within(span) <= affordable {
-    return lens.radius
-  }
+  from = foci[max(foci.partition_point(focus => focus < span.start) - 1, 0)..]
+  from.first_items(from.partition_point(focus => focus <= span.end) + 1)
+}
 
-  // Positive floats are in the same order as their bits, so this takes at most 63 steps.
-  var low: u64 = 0, high = lens.radius.bits()
-  while high - low > 1 {
-    middle = low + (high - low) / 2
-    total = Interest.new(foci, lens.falloff, F64.from_bits(middle), kept).within(span)
-    if total > affordable { high = middle } else { low = middle }
-  }
-
-  F64.from_bits(high)
+// Returns the kept item's lens, narrowed if it takes in more of a span than its share.
+fn kept_lens(span: Span, focus: F64, lens: Lens, share: F64) -> Kept {
+  own = [focus]
+  var alone = Interest.new(own, lens.falloff, lens.radius, none)
+  alone.narrow(span, share)
+  Kept { focus, radius: alone.radius }
 }
 
 // Returns how many pixels a position in the warp's span moves from its exact resting place.

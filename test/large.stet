@@ -57,10 +57,11 @@ fn check_selecting(strip: Strip, lens: Lens) {
 
   every_row: List<Focus> = List.filled_by(rows, at => :item(at))
   timed("selecting every row", 1, _ => tracker.replace_others(every_row))
-  check_tiling(tracker.layout, length)
-  if tracker.current() != row or tracker.layout.slot_at(length / 2)?.first != row {
-    panic("selecting lost the current row")
-  }
+  if tracker.current() != row { panic("selecting lost the current row") }
+  check_current(tracker, length / 2)
+
+  timed("a pointer with every row selected", 1, _ => tracker.move_to(700))
+  check_current(tracker, 700)
 }
 
 fn check_current(tracker: Tracker, pixel: Int) {
