@@ -229,6 +229,8 @@ fn expect_half_of_side(layout: Layout, base: [Int], lens: Lens, kept: Int, direc
   least = F64(layout.length) / F64(layout.base_total) * lens.min_context
   spare = F64(room - rounding) - least * F64(side.sum())
 
+  // A tiny kept item takes a whole pixel from its neighbors, and may be pushed further into them.
+  allowance = if slot.size == 1 { rounding + 1 } else { rounding }
   for count in 1..=side.size {
     passed = F64(side[..count].sum())
     if F64(base[kept]) + passed > lens.radius or (lens.scale - least) * passed > spare / 2.0 {
@@ -237,6 +239,6 @@ fn expect_half_of_side(layout: Layout, base: [Int], lens: Lens, kept: Int, direc
 
     last = layout.slot_of(kept + direction * count) else panic("it's an item")
     pixels = if direction < 0 { slot.start - last.start } else { last.start + last.size - end }
-    expect F64(pixels + rounding) >= lens.scale * passed
+    expect F64(pixels + allowance) >= lens.scale * passed
   }
 }
