@@ -98,6 +98,18 @@ test "a lens that's barely above the resting scale still moves edges on a long s
   expect_rules(base, length, [:pointer(length / 100)], lens)
 }
 
+// The kept lens and the other each take half of the room, so their radii differ only by rounding.
+test "two foci that nearly coincide, on a vast strip, give the plain version's layout" {
+  base = enlarged([1, 3, 2, 1])
+  (length, total) = (max_extent / 3 + 1, F64(base.sum()))
+  expect_rules(base, length, [:pointer(0), :item(3), :item(0)], Plain {
+    curve: :linear,
+    scale: 1.2 * F64(length) / total,
+    radius: 148.0 / 300.0 * total,
+    min_context: 0.77,
+  })
+}
+
 // Only straight pieces are the same in the model, to the pixel, at these lengths.
 test "a wide lens on a vast strip gives the plain version's layout" (
   first: BaseSize,

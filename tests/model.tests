@@ -72,7 +72,8 @@ fn Plain.integral(self, from: F64, to: F64, lenses: [Reach]) -> F64 {
         continue
       }
 
-      ties = [1.0, -1.0].map(sign => apart / (1.0 + sign * other.radius / lens.radius)).sorted()
+      ties =
+        [1.0, -1.0].map(sign => apart * lens.radius / (lens.radius + sign * other.radius)).sorted()
       if other.radius < lens.radius {
         lost.push((ties[0], ties[1]))
       } else {
