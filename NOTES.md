@@ -33,7 +33,7 @@
 - Each side of the kept item is magnified in its own pixels. So near an end of the strip, the lens is narrower on that side, and a focus there may get little room.
 - Where a pointer's item has to grow, each side gives the same fraction of what it can still spare. The point under the pointer then moves within the item. Near an end, sizes can jump as the pointer crosses to the next item: the first of twelve 48-pixel icons, at scale 2, has 89 pixels with the pointer at 47, and 48 with it at 48.
 - A side starts at the kept item's edge, so that item's own pixels don't count toward its lens's half of the spare room.
-- Other foci lower the scale of the context, as far as `min_context`. So the kept item's neighbors may shrink a little even where its lens isn't narrowed.
+- Other foci lower the scale of the context, as far as `min_context`. So the kept item's neighbors may shrink even where its lens isn't narrowed.
 - The item that stays put always gets a whole pixel, at its neighbors' cost. So pointing at a bundle splits it, even when the lens magnifies nothing.
 - An item of a pixel or more is bundled only when it shares a pixel with a smaller neighbor, or loses part of one to the item that stays put. Pointing at the first of 0.1, 1.2, 1.2 and 0.5 pixels bundles the two large ones.
 - A held item has the size that an ordinary focus gives it, so it's less than its base size times the scale if it's wide for the radius, or the lens has to narrow even without the other foci. It isn't stretched to let its pixel give way less.

@@ -83,7 +83,7 @@ Only the first pointer or held focus stays put, and its item is the *kept item*.
 | `scale` | Pixels for each unit of base size at a focus: 1.0 is the base size, and 2.0 is double. At or below the resting scale, which is the length over the sizes' total, it magnifies nothing. |
 | `radius` | How far it reaches on each side, in the units of the base sizes. |
 | `falloff` | `Falloff.smooth()` (the default), `.linear()`, `.flat()`, or your own, as in `.of_heights([1.0, 1.0, 0.0])` or `.of_curve(d => 1.0 - d * d)`. A curve runs from the focus (0) to the radius (1). One that rises or goes negative is refused. |
-| `min_context` | Distant items keep at least this fraction of their resting size, 0.25 by default. If the lens needs more room than that leaves, its radius narrows. |
+| `min_context` | Distant items keep at least this fraction of their resting size, 0.25 by default. If the lenses need more room than that leaves, they narrow, as described below. |
 
 `scale` and `radius` have to be finite and above 0, and `min_context` from 0 to 1. Making a Lens with any other value panics, so check one that comes from outside with `Positive.of` or `Fraction.of`.
 
@@ -134,7 +134,7 @@ A layout's `slots` are in order, and each shows one item or one bundle.
 
 `layout.slot_of(item)` and `layout.slot_at(pixel)` find a slot. `layout.to_magnified(original)` and `layout.to_original(magnified)` map positions, as F64s. All four return none outside the strip.
 
-`Strip.new` visits every item, and `magnify` and a tracker's events only search for each slot's edge. With ten million rows in 2,000 pixels, making the strip took about 0.1 s, a pointer 4 ms, and a step, a locked move or selecting a row 2 ms (test/large.stet). The time also grows with the number of foci: 100,000 took 20 ms, and one on every row 10 s.
+`Strip.new` visits every item, and `magnify` and a tracker's events only search for each slot's edge. With ten million rows in 2,000 pixels, making the strip took about 0.1 s, a pointer 4 ms, and a step, a locked move or selecting a row 2 ms (test/large.stet). The time also grows with the number of foci: 100,000 took 20 ms, and one on every row 5 s.
 
 ## How precise it is
 The rules on bundling and mappings hold to this precision.
@@ -187,6 +187,8 @@ The first two allow the plain version to be out by 0.02 pixels. tests/limits.tes
 
 tests/context.tests checks, without the plain version, that distant items aren't bundled while `min_context` leaves them a pixel. tests/held.tests checks, also without it, that a held item is never too large, that it's over any pixel that suits both sides, and that holding a pointer's item gives its layout.
 
-Which layout a tracker shows after each event, whether new foci move its own lens, which item it picks from a bundle, and what locking and leaving do, are compared with a plain reading of the rules (tests/events.tests). Where an item is kept at a pixel that `:held` would have let give way, that checks only the item's place and largest size, and the width of bundles.
+tests/kept.tests checks, also without it, how foci share the room: that others never make the kept item smaller, that a pointer's item has an ordinary focus's size, and that a flat lens keeps what fits in half of each side's spare room. tests/unmagnified.tests checks that under a lens that magnifies nothing, no item moves more than three pixels or gains more than two, through any events.
+
+Which layout a tracker shows after each event, whether new foci move its own lens, which item it picks from a bundle, and what locking and leaving do, are compared with a plain reading of the rules (tests/events.tests). Where an item is kept at a pixel that `:held` would have let give way, that checks only the item's place and largest size, and the width of bundles. Under a lens that magnifies nothing, it accepts either pick from a bundle once the usual one is two pixels from rest.
 
 The areas under the falloff curves are only tested too, and so is which curves `of_curve` accepts.
