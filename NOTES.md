@@ -1,25 +1,15 @@
 # Notes
 
-## Open questions about the spec
-- **Does a tracker with no lens yet count as having its lens on another item?** We say yes. So if it was locked before its first move, and a new list would lower the current item's detail level, that item is held too.
-- **Under a lens that magnifies nothing, may a locked move pick another item of a bundle than a pointer would?** We say yes, but only where the usual pick would push an item more than three pixels from where it rests. Otherwise a slow pointer would push a large bundle along in front of it, halving it at each pixel.
-
 ## Rules that must always hold
-1. The sizes add up to exactly the length that I gave, with no gap or overlap.
-2. My items keep their order.
-3. Every item is shown alone or belongs to exactly one bundle, and nothing is drawn smaller than a pixel.
-4. The item under my pointer is still under it after magnifying.
-5. Items are bundled only where one of them would fall below a pixel, to the precision that README.md gives.
-6. The mappings agree with what's drawn, and each undoes the other, to that same precision.
-7. An item's detail level is one that its size has room for.
-8. While a tracker is locked, the item that I move onto is still under my pointer afterwards.
-9. From any pixel, steps of one reach every item in order, and with three or more pixels the current item is always drawn alone.
-10. Rules 1 to 3 hold after any of a tracker's events.
-11. Replacing a tracker's other foci never changes the current item, the pointer's pixel or the lock.
-12. A list of foci that a tracker refuses changes nothing.
-13. Other foci never make the kept item, which is that of the first pointer or held focus, smaller by more than two pixels of rounding.
-14. Being near an end never makes a pointer's item smaller than an ordinary focus there would, beyond that rounding.
-15. A lens that magnifies nothing enlarges nothing, beyond that rounding, after any events.
+1. In every layout, including a tracker's after any events, the sizes add up to exactly the length that I gave, with no gap or overlap. My items keep their order, each is shown alone or in exactly one bundle, and nothing is drawn smaller than a pixel.
+2. The item under my pointer is still under it after magnifying, and so is the item that I move onto while a tracker is locked.
+3. Items are bundled only where one of them would fall below a pixel, to the precision that README.md gives.
+4. The mappings agree with what's drawn, and each undoes the other, to that same precision.
+5. An item's detail level is one that its size has room for.
+6. From any pixel, steps of one reach every item in order, and with three or more pixels the current item is always drawn alone.
+7. Replacing a tracker's other foci never changes the current item, the pointer's pixel or the lock, and a list that it refuses changes nothing at all.
+8. Beyond two pixels of rounding, other foci never make the kept item smaller, and being near an end never makes a pointer's item smaller than an ordinary focus there would. The kept item is that of the first pointer or held focus.
+9. A lens that magnifies nothing enlarges nothing, beyond that rounding, after any events.
 
 ## Other rules that a user would notice
 - Items whose centers fall in the same pixel form a bundle, which is drawn one or two pixels wide. A tiny item between two large ones gets a pixel of its own, at their cost.
@@ -42,7 +32,8 @@
 - A strip's highest detail level is its number of detail sizes. So if it has none, a locked move onto any item that's alone leaves the layout as it is.
 - A lens that new foci bring to the current item stays there through later lists. If they'd only shrink that item within its detail level, the lens doesn't come.
 - New foci never make a stepped item give way if it's alone under the pointer, even where that stretches one side beyond the lens's scale. One that has already given way goes on doing so.
-- A tracker that's locked before its first move picks from the layout of the other foci. It has no lens of its own until an event has to place one.
+- A tracker that's locked before its first move picks from the layout of the other foci. It has no lens of its own until an event has to place one, and counts until then as having its lens on another item. So if a new list would lower the current item's detail level, that item is held.
+- Under a lens that magnifies nothing, a locked move picks another item of a bundle than a pointer would, but only where the usual pick would push an item more than three pixels from where it rests.
 - `min_context` holds before rounding to whole pixels. At 1, it leaves the lens no room, so that magnifies nothing.
 - `Falloff.of_curve` looks at its function at 257 evenly spaced distances, and joins them with straight lines. It takes a rise, or a dip below 0, of up to a trillionth of the first height for rounding, and levels it. `of_heights` takes its numbers as they are.
 - Detail sizes may come in any order, and one that's repeated counts twice.

@@ -31,7 +31,7 @@ pub fn own_slot(layout: Layout, item: Int) -> Slot {
   slot
 }
 
-// Rules 1 to 3 of NOTES.md: the slots use each pixel and each item once, in order.
+// Rule 1 of NOTES.md: the slots use each pixel and each item once, in order.
 pub fn expect_tiling(layout: Layout, item_count: Int, length: Int) {
   var item = 0, pixel = 0
   for slot in layout.slots {
@@ -44,7 +44,7 @@ pub fn expect_tiling(layout: Layout, item_count: Int, length: Int) {
   expect item == item_count and pixel == length
 }
 
-// Rule 6, on a strip of any size: the mappings take each slot's original edges to its drawn ones
+// Rule 4, on a strip of any size: the mappings take each slot's original edges to its drawn ones
 // and back, stretch it evenly, and undo each other.
 pub fn expect_slots_map(layout: Layout, base: [Int]) {
   for slot in layout.slots {
@@ -103,7 +103,7 @@ pub fn plain_item_under(resting: Layout, pixel: Int) -> Int {
   slot.first + passed
 }
 
-// Rule 4: the item that's drawn under a pointer at rest is under it, alone, in the magnified
+// Rule 2: the item that's drawn under a pointer at rest is under it, alone, in the magnified
 // layout.
 pub fn expect_pinned(strip: Strip, layout: Layout, pixel: Int) {
   item = plain_item_under(strip.resting, pixel)

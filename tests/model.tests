@@ -308,7 +308,7 @@ fn simplified(foci: [Focus], resting: Layout) -> List<Focus> {
   foci[..at] + [Focus.pointer(pixel)] + foci[at + 1..]
 }
 
-// Rule 5, and that rounding moves no edge by more than a pixel.
+// Rule 3 of NOTES.md, and that rounding moves no edge by more than a pixel.
 fn expect_close(layout: Layout, exact: [F64], slack: F64) {
   for slot in layout.slots {
     expect (F64(slot.start) - exact[slot.first]).abs() <= 1.0 + slack
@@ -320,12 +320,12 @@ fn expect_close(layout: Layout, exact: [F64], slack: F64) {
   }
 }
 
-// Checks rules 1 to 6, and the sizes, under a lens with the settings in `lens`.
+// Checks rules 1 to 4, and the sizes, under a lens with the settings in `lens`.
 fn expect_as_plain(base: [Int], length: Int, foci: [Focus], lens: Plain) {
   expect_mappings(compared_with_plain(base, length, foci, lens, rounding: 0.0), base)
 }
 
-// Returns the layout, having checked rules 1 to 5 and the sizes. `rounding` is how many more pixels
+// Returns the layout, having checked rules 1 to 3 and the sizes. `rounding` is how many more pixels
 // the two may differ by, on a vast strip.
 pub fn compared_with_plain(
   base: [Int],
