@@ -54,6 +54,11 @@ test "an item's detail level is how many of the detail sizes it reaches" {
   expect resting.slots.map(slot => slot.detail) == [0, 1, 1, 2, 2]
 }
 
+test "a detail size that's repeated counts twice" {
+  resting = Strip.new([3, 4, 11, 12, 50], 80, detail_sizes: [12, 4, 4]).resting
+  expect resting.slots.map(slot => slot.detail) == [0, 2, 2, 3, 3]
+}
+
 test "a bundled item shows no detail" {
   resting = Strip.new([1, 1, 2], 2, detail_sizes: [1]).resting
   expect resting.slots.map(slot => (slot.count, slot.detail)) == [(2, 0), (1, 1)]
