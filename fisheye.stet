@@ -5,7 +5,7 @@
 
 pub module
 
-part held, tracker, proofs/bundles
+part kept, pointer, held, tracker, proofs/bundles
 
 must not panic
 
@@ -185,171 +185,6 @@ fn Strip.unpinned_warp(self, centers: [F64], lens: Lens) -> Warp {
   Warp.new(span_to(@resting.base_total), Shifts {}, @even().scale, centers, lens)
 }
 
-// Returns how many pixels an item gains from an ordinary focus at `center`, which is one of
-// `centers`. The others may add to that, but never take from it.
-fn Strip.ordinary_growth(self, item: Int, center: F64, centers: [F64], lens: Lens) -> F64 {
-  require 0 <= item < @edges.size - 1
-  proved require warp.never_falls(centers)
-
-  (before, after) = @sides_of(item)
-  own = [center]
-  alone = @unpinned_warp(own, lens)
-  among = @unpinned_warp(centers, lens)
-  max(
-    alone.shift(after.start) - alone.shift(before.end),
-    among.shift(after.start) - among.shift(before.end),
-  )
-}
-
-fn find_pinned(foci: [Focus]) -> Int? {
-  foci.find_where(focus => focus is :pointer(_) | :held(_, _))
-}
-
-// Returns the item that's asked to stay put, and where.
-fn Strip.first_pin(self, foci: [Focus]) -> Pin? {
-  match foci[try find_pinned(foci)] {
-    :pointer(pixel) => Pin { item: try @item_under(pixel), pixel }
-    :held(item, pixel) => Pin { item, pixel }
-    :item(_) | :position(_) => none
-  }
-}
-
-fn Strip.magnify_pinned(self, pin: Pin, centers: [F64], lens: Lens, may_give_way: Bool) -> Layout {
-  proved require @is_inside(:held(pin.item, pin.pixel)) and @has_room_for(pin.item)
-  proved require warp.never_falls(centers)
-
-  slot = @resting.slot_of(pin.item) else never
-  can_rest = not slot.is_bundle() and (may_give_way or slot.has_pixel(pin.pixel))
-  if can_rest and not warp.magnifies(lens, @even().scale) { return @resting }
-
-  pointer = @pointer_at(pin.pixel) else never
-  anchor = if pointer.pin == pin {
-    @pointer_anchor(pointer, centers, lens)
-  } else {
-    @held_anchor(pin, centers, lens, may_give_way)
-  }
-
-  @magnify_around(anchor, centers, lens)
-}
-
-// The kept item, which is the one that stays put, where its focus is, and how far its edges move.
-data Anchor { pin: Pin, center: F64, edges: Shifts }
-
-// The kept item's place is settled first, and each side is then magnified in the pixels it's left.
-fn Strip.magnify_around(self, anchor: Anchor, centers: [F64], lens: Lens) -> Layout {
-  require @edges.size >= 2, anchor.pin.fits(@edges.size - 1, @resting.length)
-  proved require warp.never_falls(centers)
-
-  Anchor { pin, center, edges } = anchor
-  pixel: Size = pin.pixel
-  next_pixel: Size = pixel + 1
-  even = @even()
-  (before, after) = @sides_of(pin.item)
-  warp_before = Warp.new(before, Shifts { end: edges.start }, even.scale, centers, lens, center)
-  warp_after = Warp.new(after, Shifts { start: edges.end }, even.scale, centers, lens, center)
-
-  layout.pack(@edges, @resting.length, @detail_sizes, pin, (from, to) => {
-    midpoint.warped(from, to, edge => {
-      (place, position) = (even.at(edge), F64(edge))
-
-      // The pinned item takes all of its pixel, so its neighbors are judged by what's left.
-      if position <= before.end {
-        place.moved(min(warp_before.shift(position), place.distance_to(pixel)))
-      } else {
-        place.moved(max(warp_after.shift(position), place.distance_to(next_pixel)))
-      }
-    })
-  })
-}
-
-// Other foci may push either edge of a pointer's item further out, but never pull it in. If it's
-// still smaller than an ordinary focus would make it, as near an end, it grows toward the room.
-fn Strip.pointer_anchor(self, pointer: Pointer, centers: [F64], lens: Lens) -> Anchor {
-  require 0 <= pointer.pin.item < @edges.size - 1, 0 <= pointer.pin.pixel < @resting.length
-  proved require warp.never_falls(centers)
-
-  alone = @pointed_edges(pointer, [pointer.original], lens)
-  among = @pointed_edges(pointer, centers, lens)
-  edges = Shifts { start: min(alone.start, among.start), end: max(alone.end, among.end) }
-  growth = @ordinary_growth(pointer.pin.item, pointer.original, centers, lens)
-  Anchor {
-    pin: pointer.pin,
-    center: pointer.original,
-    edges: @grown(pointer.pin.item, edges, growth, lens),
-  }
-}
-
-// Moves an item's edges out until it has gained `growth` pixels. Each side gives the same fraction
-// of what it can still spare.
-fn Strip.grown(self, item: Int, edges: Shifts, growth: F64, lens: Lens) -> Shifts {
-  require 0 <= item < @edges.size - 1
-
-  (before, after) = @sides_of(item)
-  spare_before = warp.spare_pixels(before, @even().scale, lens) + edges.start
-  spare_after = warp.spare_pixels(after, @even().scale, lens) - edges.end
-  (missing, spare) = (growth - edges.gained(), spare_before + spare_after)
-  if not (missing > 0.0 and spare > 0.0) { return edges }
-
-  Shifts {
-    start: edges.start - missing * (spare_before / spare),
-    end: edges.end + missing * (spare_after / spare),
-  }
-}
-
-// Returns how far the edges of a pointer's item move, if the point under the pointer doesn't, and
-// each side of that point is magnified in its own pixels.
-fn Strip.pointed_edges(self, pointer: Pointer, centers: [F64], lens: Lens) -> Shifts {
-  require 0 <= pointer.pin.item < @edges.size - 1, 0 <= pointer.pin.pixel < @resting.length
-  proved require warp.never_falls(centers)
-
-  (before, after) = span_to(@resting.base_total).split(pointer.original)
-
-  // The pointer is anchored to its slot as drawn, which is this far from its exact resting place.
-  // The difference fades out toward each end. That squeezes one side, so it only goes as far as
-  // that side can spare, and the pin does the rest.
-  even = @even()
-  whole = pointer.original.to_int_clamped(0, max_extent)
-  at_rest = even.at(whole).moved((pointer.original - F64(whole)) * even.scale)
-  wanted = at_rest.distance_to(pointer.pin.pixel) + pointer.along
-  drift = if wanted < 0.0 {
-    max(wanted, -warp.spare_pixels(before, even.scale, lens))
-  } else {
-    min(wanted, warp.spare_pixels(after, even.scale, lens))
-  }
-
-  warp_before = Warp.new(before, Shifts { end: drift }, even.scale, centers, lens)
-  warp_after = Warp.new(after, Shifts { start: drift }, even.scale, centers, lens)
-  Shifts {
-    start: warp_before.shift(F64(@edges[pointer.pin.item])),
-    end: warp_after.shift(F64(@edges[pointer.pin.item + 1])),
-  }
-}
-
-// What a pointer is over, its original position, and how far through its pixel it is.
-data Pointer { pin: Pin, original: F64, along: F64 }
-
-fn Strip.pointer_at(self, pixel: Int) -> Pointer? {
-  claim (result is not none) == (0 <= pixel < @resting.length)
-  claim if result is some(pointer) {
-    pointer.pin.pixel == pixel and @item_under(pixel) == pointer.pin.item
-  }
-
-  item = try @item_under(pixel)
-  slot = try @resting.slot_at(pixel)
-  along = @along(pixel)
-  fraction = if slot.is_bundle() {
-    along
-  } else {
-    (F64(pixel - slot.start) + along) / F64(slot.size)
-  }
-
-  Pointer { pin: Pin { item, pixel }, original: @position_in(item, fraction), along }
-}
-
-// A pixel is a range, and may hold a whole item. The pointer is taken to be as far through that
-// range as it is along the strip, so that near an end the item grows toward the side with room.
-fn Strip.along(self, pixel: Int) -> F64 { (F64(pixel) + 0.5) / F64(@resting.length) }
-
 // Returns the original position of a focus, or none if it's outside the strip. A held focus is at
 // its item's center, unless it stays put where a pointer would pick that item.
 fn Strip.center_of(self, focus: Focus, is_pinned: Bool) -> F64? {
@@ -371,13 +206,6 @@ fn Strip.position_in(self, item: Int, fraction: F64) -> F64 {
   require 0 <= item < @edges.size - 1
 
   F64(@edges[item]) + fraction * F64(@edges[item + 1] - @edges[item])
-}
-
-// Returns the original positions before an item, and those after it.
-fn Strip.sides_of(self, item: Int) -> (Span, Span) {
-  require 0 <= item < @edges.size - 1
-
-  (span_to(@edges[item]), Span { start: F64(@edges[item + 1]), end: F64(@resting.base_total) })
 }
 
 fn Strip.even(self) -> Even { Even.new(@resting.base_total, @resting.length) }

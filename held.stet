@@ -3,18 +3,6 @@
 
 part of fisheye
 
-// Returns the first and last pixels for an item that leave one for each side that has items.
-fn Strip.pixels_for(self, item: Int) -> (Int, Int) {
-  first = if item > 0 { 1 } else { 0 }
-  last = if item < @resting.item_count - 1 { @resting.length - 2 } else { @resting.length - 1 }
-  (first, last)
-}
-
-fn Strip.has_room_for(self, item: Int) -> Bool {
-  (first, last) = @pixels_for(item)
-  first <= last
-}
-
 // A drift is how far the item's start moves from its exact resting place.
 fn Strip.held_anchor(self, pin: Pin, centers: [F64], lens: Lens, may_give_way: Bool) -> Anchor {
   proved require 0 <= pin.item < @resting.item_count and @has_room_for(pin.item)

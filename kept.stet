@@ -1,0 +1,100 @@
+// Lays a strip out around its kept item, which is that of the first pointer or held focus.
+// pointer.stet and held.stet say where each kind goes.
+
+part of fisheye
+
+fn find_pinned(foci: [Focus]) -> Int? {
+  foci.find_where(focus => focus is :pointer(_) | :held(_, _))
+}
+
+// Returns the item that's asked to stay put, and where.
+fn Strip.first_pin(self, foci: [Focus]) -> Pin? {
+  match foci[try find_pinned(foci)] {
+    :pointer(pixel) => Pin { item: try @item_under(pixel), pixel }
+    :held(item, pixel) => Pin { item, pixel }
+    :item(_) | :position(_) => none
+  }
+}
+
+fn Strip.magnify_pinned(self, pin: Pin, centers: [F64], lens: Lens, may_give_way: Bool) -> Layout {
+  proved require @is_inside(:held(pin.item, pin.pixel)) and @has_room_for(pin.item)
+  proved require warp.never_falls(centers)
+
+  slot = @resting.slot_of(pin.item) else never
+  can_rest = not slot.is_bundle() and (may_give_way or slot.has_pixel(pin.pixel))
+  if can_rest and not warp.magnifies(lens, @even().scale) { return @resting }
+
+  pointer = @pointer_at(pin.pixel) else never
+  anchor = if pointer.pin == pin {
+    @pointer_anchor(pointer, centers, lens)
+  } else {
+    @held_anchor(pin, centers, lens, may_give_way)
+  }
+
+  @magnify_around(anchor, centers, lens)
+}
+
+// The kept item, which is the one that stays put, where its focus is, and how far its edges move.
+data Anchor { pin: Pin, center: F64, edges: Shifts }
+
+// The kept item's place is settled first, and each side is then magnified in the pixels it's left.
+fn Strip.magnify_around(self, anchor: Anchor, centers: [F64], lens: Lens) -> Layout {
+  require @edges.size >= 2, anchor.pin.fits(@edges.size - 1, @resting.length)
+  proved require warp.never_falls(centers)
+
+  Anchor { pin, center, edges } = anchor
+  pixel: Size = pin.pixel
+  next_pixel: Size = pixel + 1
+  even = @even()
+  (before, after) = @sides_of(pin.item)
+  warp_before = Warp.new(before, Shifts { end: edges.start }, even.scale, centers, lens, center)
+  warp_after = Warp.new(after, Shifts { start: edges.end }, even.scale, centers, lens, center)
+
+  layout.pack(@edges, @resting.length, @detail_sizes, pin, (from, to) => {
+    midpoint.warped(from, to, edge => {
+      (place, position) = (even.at(edge), F64(edge))
+
+      // The pinned item takes all of its pixel, so its neighbors are judged by what's left.
+      if position <= before.end {
+        place.moved(min(warp_before.shift(position), place.distance_to(pixel)))
+      } else {
+        place.moved(max(warp_after.shift(position), place.distance_to(next_pixel)))
+      }
+    })
+  })
+}
+
+// Returns the first and last pixels for an item that leave one for each side that has items.
+fn Strip.pixels_for(self, item: Int) -> (Int, Int) {
+  first = if item > 0 { 1 } else { 0 }
+  last = if item < @resting.item_count - 1 { @resting.length - 2 } else { @resting.length - 1 }
+  (first, last)
+}
+
+fn Strip.has_room_for(self, item: Int) -> Bool {
+  (first, last) = @pixels_for(item)
+  first <= last
+}
+
+// Returns how many pixels an item gains from an ordinary focus at `center`, which is one of
+// `centers`. The others may add to that, but never take from it.
+fn Strip.ordinary_growth(self, item: Int, center: F64, centers: [F64], lens: Lens) -> F64 {
+  require 0 <= item < @edges.size - 1
+  proved require warp.never_falls(centers)
+
+  (before, after) = @sides_of(item)
+  own = [center]
+  alone = @unpinned_warp(own, lens)
+  among = @unpinned_warp(centers, lens)
+  max(
+    alone.shift(after.start) - alone.shift(before.end),
+    among.shift(after.start) - among.shift(before.end),
+  )
+}
+
+// Returns the original positions before an item, and those after it.
+fn Strip.sides_of(self, item: Int) -> (Span, Span) {
+  require 0 <= item < @edges.size - 1
+
+  (span_to(@edges[item]), Span { start: F64(@edges[item + 1]), end: F64(@resting.base_total) })
+}
