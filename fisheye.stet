@@ -135,23 +135,32 @@ pub fn Strip.magnify(self, foci: [Focus], lens: Lens) -> Layout fails FocusOutsi
   claim succeeds == foci.all(focus => @is_inside(focus))
   claim if fails FocusOutside { index } { foci.find_where(focus => not @is_inside(focus)) == index }
   claim if succeeds { @is_shown_by(result) }
-  claim if succeeds and @first_pin(foci) is some(pin) { @honors(result, pin, may_give_way: true) }
+  claim if succeeds and @first_hold(foci) is some(hold) {
+    @honors(result, hold.pin, may_give_way: true)
+  }
 
   // A lens that magnifies nothing changes nothing, unless the pinned item has to leave a bundle.
   claim if succeeds and @is_unmagnified_by(lens) and not @pins_bundled_item(foci) {
     result.slots == @resting.slots
   }
 
-  @lay_out(foci, lens, may_give_way: true)
+  other_centers = @centers_of(foci, except: find_pinned(foci))
+  @lay_out(@first_hold(foci), other_centers, lens)
 }
 
-// A held item's pixel may give way, except in a tracker's locked move.
-fn Strip.lay_out(self, foci: [Focus], lens: Lens, may_give_way: Bool) -> Layout fails FocusOutside {
-  claim if succeeds and @first_pin(foci) is some(pin) { @honors(result, pin, may_give_way) }
+// `hold` is for the kept item, if there is one.
+fn Strip.lay_out(self, hold: Hold?, take other_centers: List<F64>, lens: Lens) -> Layout {
+  proved require if hold?.pin is some(pin) { @is_inside(:held(pin.item, pin.pixel)) }
+  claim @is_shown_by(result)
+  claim if hold is some(Hold { pin, may_give_way }) { @honors(result, pin, may_give_way) }
 
-  centers = @centers_of(foci)
-  if @first_pin(foci) is some(pin) and @has_room_for(pin.item) {
-    return @magnify_pinned(pin, centers, lens, may_give_way)
+  kept = hold.map(each => @kept_focus(each))
+  var centers = other_centers
+  if kept is some(focus) { centers.push(focus.center) }
+  centers.sort()
+
+  if kept is some(focus) and @has_room_for(focus.hold.pin.item) {
+    return @magnify_pinned(focus, centers, lens)
   }
 
   whole = @unpinned_warp(centers, lens)
@@ -163,19 +172,17 @@ fn Strip.lay_out(self, foci: [Focus], lens: Lens, may_give_way: Bool) -> Layout 
   })
 }
 
-// Returns the original positions of the foci, in order.
-fn Strip.centers_of(self, foci: [Focus]) -> List<F64> fails FocusOutside {
+// Checks all of the foci, and returns their centers, apart from that of the one at `except`.
+fn Strip.centers_of(self, foci: [Focus], except: Int? = none) -> List<F64> fails FocusOutside {
   claim succeeds == foci.all(focus => @is_inside(focus))
   claim if fails FocusOutside { index } { foci.find_where(focus => not @is_inside(focus)) == index }
-  claim if succeeds { warp.never_falls(result) }
 
-  pinned = find_pinned(foci)
   var centers = List<F64>()
   for index, focus in foci {
-    centers.push(@center_of(focus, index == pinned) else fail FocusOutside { index })
+    center = @center_of(focus) else fail FocusOutside { index }
+    if index != except { centers.push(center) }
   }
 
-  centers.sort()
   centers
 }
 
@@ -185,14 +192,13 @@ fn Strip.unpinned_warp(self, centers: [F64], lens: Lens) -> Warp {
   Warp.new(span_to(@resting.base_total), Shifts {}, @even().scale, centers, lens)
 }
 
-// Returns the original position of a focus, or none if it's outside the strip. A held focus is at
-// its item's center, unless it stays put where a pointer would pick that item.
-fn Strip.center_of(self, focus: Focus, is_pinned: Bool) -> F64? {
+// Returns a focus's center, which is the original position of its lens, or none if it's outside the
+// strip. `kept_focus` gives the kept item's.
+fn Strip.center_of(self, focus: Focus) -> F64? {
   claim (result is not none) == @is_inside(focus)
 
   match focus {
-    :pointer(pixel) => @pointer_at(pixel)?.original
-    :held(item, pixel) if is_pinned and @item_under(pixel) == item => @pointer_at(pixel)?.original
+    :pointer(pixel) => @position_under(pixel)
     :held(item, pixel) if 0 <= item < @resting.item_count and 0 <= pixel < @resting.length =>
       @position_in(item, 0.5)
     :item(item) if 0 <= item < @resting.item_count => @position_in(item, 0.5)
@@ -269,5 +275,7 @@ spec fn Strip.is_unmagnified_by(self, lens: Lens) -> Bool {
 }
 
 spec fn Strip.pins_bundled_item(self, foci: [Focus]) -> Bool {
-  @first_pin(foci) is some(pin) and @resting.slot_of(pin.item) is some(slot) and slot.is_bundle()
+  @first_hold(foci)?.pin is some(pin)
+    and @resting.slot_of(pin.item) is some(slot)
+    and slot.is_bundle()
 }

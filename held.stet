@@ -4,7 +4,14 @@
 part of fisheye
 
 // A drift is how far the item's start moves from its exact resting place.
-fn Strip.held_anchor(self, pin: Pin, centers: [F64], lens: Lens, may_give_way: Bool) -> Anchor {
+fn Strip.held_anchor(
+  self,
+  pin: Pin,
+  center: F64,
+  centers: [F64],
+  lens: Lens,
+  may_give_way: Bool,
+) -> Anchor {
   proved require 0 <= pin.item < @resting.item_count and @has_room_for(pin.item)
   proved require warp.never_falls(centers)
   claim result.pin.item == pin.item and result.pin.fits(@resting.item_count, @resting.length)
@@ -12,7 +19,6 @@ fn Strip.held_anchor(self, pin: Pin, centers: [F64], lens: Lens, may_give_way: B
 
   even = @even()
   (before, after) = @sides_of(pin.item)
-  center = @position_in(pin.item, 0.5)
   growth = @ordinary_growth(pin.item, center, centers, lens)
   size = (after.start - before.end) * even.scale + growth
 
@@ -54,7 +60,6 @@ fn Strip.held_anchor(self, pin: Pin, centers: [F64], lens: Lens, may_give_way: B
 
   Anchor {
     pin: Pin { ..pin, pixel: if may_give_way { pixel + missed_by } else { pixel } },
-    center,
     edges: Shifts { start: drift, end: drift + growth },
   }
 }

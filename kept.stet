@@ -3,46 +3,65 @@
 
 part of fisheye
 
+// Where the kept item is asked to be.
+data Hold { pin: Pin, may_give_way: Bool }
+
+// The kept item's focus.
+data KeptFocus { hold: Hold, is_pointer: Bool, center: F64 }
+
+// Where the kept item goes, and how far its edges move.
+data Anchor { pin: Pin, edges: Shifts }
+
 fn find_pinned(foci: [Focus]) -> Int? {
   foci.find_where(focus => focus is :pointer(_) | :held(_, _))
 }
 
-// Returns the item that's asked to stay put, and where.
-fn Strip.first_pin(self, foci: [Focus]) -> Pin? {
-  match foci[try find_pinned(foci)] {
+// Returns what the first pointer or held focus asks for. A pointer holds the item that it picks.
+fn Strip.first_hold(self, foci: [Focus]) -> Hold? {
+  pin = match foci[try find_pinned(foci)] {
     :pointer(pixel) => Pin { item: try @item_under(pixel), pixel }
     :held(item, pixel) => Pin { item, pixel }
-    :item(_) | :position(_) => none
+    :item(_) | :position(_) => return none
   }
+
+  Hold { pin, may_give_way: true }
 }
 
-fn Strip.magnify_pinned(self, pin: Pin, centers: [F64], lens: Lens, may_give_way: Bool) -> Layout {
-  proved require @is_inside(:held(pin.item, pin.pixel)) and @has_room_for(pin.item)
+// Holding the item that a pointer picks at that pixel is the same as pointing there.
+fn Strip.kept_focus(self, hold: Hold) -> KeptFocus {
+  proved require @is_inside(:held(hold.pin.item, hold.pin.pixel))
+
+  Pin { item, pixel } = hold.pin
+  is_pointer = @item_under(pixel) == item
+  center = if is_pointer { @position_under(pixel) else never } else { @position_in(item, 0.5) }
+  KeptFocus { hold, is_pointer, center }
+}
+
+fn Strip.magnify_pinned(self, kept: KeptFocus, centers: [F64], lens: Lens) -> Layout {
+  proved require @can_keep(kept.hold.pin)
+  proved require if kept.is_pointer { @item_under(kept.hold.pin.pixel) == kept.hold.pin.item }
   proved require warp.never_falls(centers)
 
+  Hold { pin, may_give_way } = kept.hold
   slot = @resting.slot_of(pin.item) else never
   can_rest = not slot.is_bundle() and (may_give_way or slot.has_pixel(pin.pixel))
   if can_rest and not warp.magnifies(lens, @even().scale) { return @resting }
 
-  pointer = @pointer_at(pin.pixel) else never
-  anchor = if pointer.pin == pin {
-    @pointer_anchor(pointer, centers, lens)
+  anchor = if kept.is_pointer {
+    @pointer_anchor(pin, kept.center, centers, lens)
   } else {
-    @held_anchor(pin, centers, lens, may_give_way)
+    @held_anchor(pin, kept.center, centers, lens, may_give_way)
   }
 
-  @magnify_around(anchor, centers, lens)
+  @magnify_around(anchor, kept.center, centers, lens)
 }
 
-// The kept item, which is the one that stays put, where its focus is, and how far its edges move.
-data Anchor { pin: Pin, center: F64, edges: Shifts }
-
 // The kept item's place is settled first, and each side is then magnified in the pixels it's left.
-fn Strip.magnify_around(self, anchor: Anchor, centers: [F64], lens: Lens) -> Layout {
+fn Strip.magnify_around(self, anchor: Anchor, center: F64, centers: [F64], lens: Lens) -> Layout {
   require @edges.size >= 2, anchor.pin.fits(@edges.size - 1, @resting.length)
   proved require warp.never_falls(centers)
 
-  Anchor { pin, center, edges } = anchor
+  Anchor { pin, edges } = anchor
   pixel: Size = pin.pixel
   next_pixel: Size = pixel + 1
   even = @even()
@@ -97,4 +116,8 @@ fn Strip.sides_of(self, item: Int) -> (Span, Span) {
   require 0 <= item < @edges.size - 1
 
   (span_to(@edges[item]), Span { start: F64(@edges[item + 1]), end: F64(@resting.base_total) })
+}
+
+spec fn Strip.can_keep(self, pin: Pin) -> Bool {
+  @is_inside(:held(pin.item, pin.pixel)) and @has_room_for(pin.item)
 }

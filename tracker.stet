@@ -12,9 +12,6 @@ PixelOutside is Shown {
 // How many pixels an item may be from where it rests, under a lens that magnifies nothing.
 const max_slide = 3
 
-// A tracker's own focus. That covers a pointer too, which is the same as holding the item it picks.
-data Hold { pin: Pin, may_give_way: Bool }
-
 // Give it each event, and then draw its layout.
 pub type Tracker {
   strip: Strip,
@@ -165,7 +162,7 @@ pub fn Tracker.replace_others(edit self, others: [Focus]) fails FocusOutside {
 
   if others == @others { return }
 
-  // They're checked without the tracker's own focus, so that a failure has the caller's index.
+  // They're checked first, so that a refused list changes nothing.
   _ = @strip.centers_of(others)
   @others = others
 
@@ -216,8 +213,13 @@ fn Tracker.layout_with(self, own: Hold?) -> Layout {
   claim @strip.is_shown_by(result)
   claim if own is some(hold) { @strip.honors(result, hold.pin, hold.may_give_way) }
 
-  Hold { pin, may_give_way } = own else return (@strip.magnify(@others, @lens) catch _ { never })
-  @strip.lay_out([:held(pin.item, pin.pixel)] + @others, @lens, may_give_way) catch _ { never }
+  // Until the tracker has a focus of its own, one of the others may have the kept item.
+  if own is none {
+    return @strip.magnify(@others, @lens) catch _ { never }
+  }
+
+  other_centers = @strip.centers_of(@others) catch _ { never }
+  @strip.lay_out(own, other_centers, @lens)
 }
 
 spec fn draws_at(drawn: Layout, item: Int, pixel: Int) -> Bool {
