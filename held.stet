@@ -3,63 +3,96 @@
 
 part of fisheye
 
-// A drift is how far the item's start moves from its exact resting place.
-fn Strip.held_anchor(
-  self,
-  pin: Pin,
-  center: F64,
-  centers: [F64],
-  lens: Lens,
-  may_give_way: Bool,
-) -> Anchor {
-  proved require 0 <= pin.item < @resting.item_count and @has_room_for(pin.item)
+fn Strip.held_anchor(self, hold: Hold, center: F64, centers: [F64], lens: Lens) -> Anchor {
+  proved require @can_keep(hold.pin)
   proved require warp.never_falls(centers)
-  claim result.pin.item == pin.item and result.pin.fits(@resting.item_count, @resting.length)
-  claim if not may_give_way and pin.fits(@resting.item_count, @resting.length) { result.pin == pin }
+
+  growth = @ordinary_growth(hold.pin.item, center, centers, lens)
+  @slide(hold, growth, @drift_limits(hold.pin.item, growth, lens))
+}
+
+// A drift is how far the item's start moves from its exact resting place.
+data DriftLimits { least: F64, most: F64 }
+
+// The side before gains the drift, and the side after loses that and the item's growth.
+fn Strip.drift_limits(self, item: Int, growth: F64, lens: Lens) -> DriftLimits {
+  require 0 <= item < @edges.size - 1
+
+  scale = @even().scale
+  (before, after) = @sides_of(item)
+  DriftLimits {
+    least: max(
+      -warp.spare_pixels(before, scale, lens),
+      -warp.fillable_pixels(after, scale, lens) - growth,
+    ),
+    most: min(
+      warp.fillable_pixels(before, scale, lens),
+      warp.spare_pixels(after, scale, lens) - growth,
+    ),
+  }
+}
+
+// Slides an item that has gained `growth` pixels toward its pixel. If the limits stop it short,
+// then either the pixel gives way, or else the sides do.
+fn Strip.slide(self, hold: Hold, growth: F64, limits: DriftLimits) -> Anchor {
+  proved require @can_keep(hold.pin)
+  claim result.pin.item == hold.pin.item and result.pin.fits(@resting.item_count, @resting.length)
+  claim if not hold.may_give_way and hold.pin.fits(@resting.item_count, @resting.length) {
+    result.pin == hold.pin
+  }
+
+  item = hold.pin.item
+  (first, last) = @pixels_for(item)
+  var pixel = hold.pin.pixel.clamp(first, last)
+  aim = @aim(item, pixel, growth)
+  var drift = min(max(aim.wanted, limits.least), limits.most)
+  missed_by = aim.missed_by(drift).to_int_clamped(first - pixel, last - pixel)
+  if hold.may_give_way {
+    pixel += missed_by
+  } else if missed_by != 0 {
+    drift = aim.drift_to_reach(is_past: missed_by > 0)
+  }
+
+  Anchor { pin: Pin { item, pixel }, edges: Shifts { start: drift, end: drift + growth } }
+}
+
+// A held item on its way to a pixel.
+data Aim {
+  size: F64,      // The item's size, in pixels.
+  to_pixel: F64,  // The drift at which it would start where the pixel does.
+  wanted: F64,    // The drift at which the pixel is as far through it as along the strip.
+}
+
+fn Strip.aim(self, item: Int, pixel: Size, growth: F64) -> Aim {
+  require 0 <= item < @edges.size - 1
 
   even = @even()
-  (before, after) = @sides_of(pin.item)
-  growth = @ordinary_growth(pin.item, center, centers, lens)
-  size = (after.start - before.end) * even.scale + growth
+  size = F64(@edges[item + 1] - @edges[item]) * even.scale + growth
+  to_pixel = even.at(@edges[item]).distance_to(pixel)
+  Aim { size, to_pixel, wanted: to_pixel + @along(pixel) * (1.0 - size) }
+}
 
-  (first, last) = @pixels_for(pin.item)
-  pixel = pin.pixel.clamp(first, last)
-  to_pixel = even.at(@edges[pin.item]).distance_to(pixel)
-  wanted = to_pixel + @along(pixel) * (1.0 - size)
+// An item is over a pixel if it has half of it, or half of the item is in it.
+fn Aim.overlap(self) -> F64 { min(@size, 1.0) / 2.0 }
 
-  // The side before gains the drift, and the side after loses that and the item's growth.
-  least = max(
-    -warp.spare_pixels(before, even.scale, lens),
-    -warp.fillable_pixels(after, even.scale, lens) - growth,
-  )
-  most = min(
-    warp.fillable_pixels(before, even.scale, lens),
-    warp.spare_pixels(after, even.scale, lens) - growth,
-  )
-  allowed = min(max(wanted, least), most)
-
-  // An item is over a pixel if it has half of it, or half of the item is in it.
-  overlap = min(size, 1.0) / 2.0
-  start = allowed - to_pixel
-  missed_by = if allowed > wanted {
-    midpoint.pixel_at(start + overlap).to_int_clamped(0, last - pixel)
-  } else if allowed < wanted {
-    midpoint.pixel_at(start + size - overlap).to_int_clamped(first - pixel, 0)
+// Returns how many whole pixels the item is past its pixel at a drift. That's negative if it's
+// short of the pixel, and 0 if it's over it.
+fn Aim.missed_by(self, drift: F64) -> F64 {
+  start = drift - @to_pixel
+  if drift > @wanted {
+    max(midpoint.pixel_at(start + @overlap()), 0.0)
+  } else if drift < @wanted {
+    min(midpoint.pixel_at(start + @size - @overlap()), 0.0)
   } else {
-    0
+    0.0
   }
+}
 
-  // If the pixel can't give way then the sides do, just enough to bring the item over it.
-  drift = if may_give_way or missed_by == 0 {
-    allowed
-  } else if missed_by > 0 {
-    to_pixel + 1.0 - overlap - midpoint.nudge
+// Returns the drift that just brings the item over its pixel, from past it or from short of it.
+fn Aim.drift_to_reach(self, is_past: Bool) -> F64 {
+  if is_past {
+    @to_pixel + 1.0 - @overlap() - midpoint.nudge
   } else {
-    to_pixel + overlap - size
-  }
-
-  Anchor {
-    pin: Pin { ..pin, pixel: if may_give_way { pixel + missed_by } else { pixel } },
-    edges: Shifts { start: drift, end: drift + growth },
+    @to_pixel + @overlap() - @size
   }
 }

@@ -50,7 +50,7 @@ fn Strip.magnify_pinned(self, kept: KeptFocus, centers: [F64], lens: Lens) -> La
   anchor = if kept.is_pointer {
     @pointer_anchor(pin, kept.center, centers, lens)
   } else {
-    @held_anchor(pin, kept.center, centers, lens, may_give_way)
+    @held_anchor(kept.hold, kept.center, centers, lens)
   }
 
   @magnify_around(anchor, kept.center, centers, lens)

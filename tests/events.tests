@@ -1,6 +1,8 @@
 // Gives a tracker any events, and checks each one against a plain reading of its rules.
 import fisheye { Focus, FocusOutside, Layout, Lens, PixelOutside, Strip, Tracker }
-import ./helpers { BaseSize, Length, base_sizes, expect_tiling, own_slot, plain_item_under }
+import ./helpers {
+  BaseSize, Length, base_sizes, expect_mappings, expect_tiling, own_slot, plain_item_under,
+}
 import ./model { Percent, Place, Setting, focus_at }
 
 type Few = Int where -3 <= it <= 3
@@ -216,5 +218,5 @@ test "a tracker follows its rules through any events" (
     expected.apply(edit tracker, event)
   }
 
-  helpers.expect_mappings(tracker.layout, base)
+  expect_mappings(tracker.layout, base)
 }

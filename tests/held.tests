@@ -1,9 +1,12 @@
 import fisheye { Falloff, Focus, FocusOutside, Lens, Slot, Strip }
-import ./helpers { BaseSize, Length, base_sizes, counts, long_table, own_slot, reading_lens, sizes }
+import ./helpers {
+  BaseSize, Length, base_sizes, counts, expect_extent, own_slot, plain_item_under, sizes,
+}
 import ./model { Percent, Place, Setting, focus_at }
+import ./tables { reading_lens, readme_table }
 
 fn held_row(row: Int, pixel: Int) -> Slot {
-  own_slot(long_table().magnify([:held(row, pixel)], reading_lens()), row)
+  own_slot(readme_table().magnify([:held(row, pixel)], reading_lens()), row)
 }
 
 fn expect_same_layout(strip: Strip, foci: [Focus], equivalent: [Focus]) {
@@ -12,7 +15,7 @@ fn expect_same_layout(strip: Strip, foci: [Focus], equivalent: [Focus]) {
 }
 
 test "holding the row that a pointer picks gives that pointer's layout" {
-  expect_same_layout(long_table(), [:held(50_083, 300)], [:pointer(300)])
+  expect_same_layout(readme_table(), [:held(50_083, 300)], [:pointer(300)])
 }
 
 test "a row that no pointer picks can be held over a pixel" {
@@ -22,7 +25,7 @@ test "a row that no pointer picks can be held over a pixel" {
 
 test "a held item or pixel outside the strip is refused, wherever it comes" {
   outside: Focus = each(:held(100_000, 300), :held(5, 600), :held(-1, 300), :held(5, -1))
-  strip = long_table()
+  strip = readme_table()
   expect strip.magnify([outside], reading_lens()) fails FocusOutside { index: 0 }
   expect strip.magnify([:pointer(3), outside], reading_lens()) fails FocusOutside { index: 1 }
 }
@@ -55,8 +58,7 @@ test "a held item grows toward the side with room" {
   strip = Strip.new(List.filled(101, 20), 200)
   lens = Lens { scale: 1.0, radius: 10.0, falloff: Falloff.flat(), min_context: 0.0 }
   (pixel, start) = each((20, 18), (179, 162))
-  slot = own_slot(strip.magnify([:held(50, pixel)], lens), 50)
-  expect slot.start == start and slot.size == 20
+  expect_extent(strip.magnify([:held(50, pixel)], lens), 50, size: 20, start: start)
 }
 
 test "a held item that's wide for the radius isn't stretched to reach its pixel" {
@@ -66,7 +68,7 @@ test "a held item that's wide for the radius isn't stretched to reach its pixel"
 }
 
 test "only the first pointer or held focus stays put" {
-  strip = long_table()
+  strip = readme_table()
   first: Focus = each(:pointer(300), :held(50_100, 300))
   expect_same_layout(strip, [first, :held(80_000, 400)], [first, :item(80_000)])
 
@@ -104,7 +106,7 @@ test "holding a pointer's own item gives its layout, at every pixel and with any
   strip = Strip.new(base, length)
   others = places.first_items(3).map(place => focus_at(place, base, length))
   for pixel in 0..length {
-    item = helpers.plain_item_under(strip.resting, pixel)
+    item = plain_item_under(strip.resting, pixel)
     expect_same_layout(strip, [Focus.held(item, pixel)] + others, [Focus.pointer(pixel)] + others)
   }
 }

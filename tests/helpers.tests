@@ -1,4 +1,4 @@
-import fisheye { Layout, Lens, Slot, Strip }
+import fisheye { Layout, Slot, Strip }
 
 // Tiny and large items are both common, so that they're often neighbors.
 pub type BaseSize = tiny | small(Small) | large(Large)
@@ -17,18 +17,16 @@ pub fn base_sizes(first: BaseSize, rest: [BaseSize]) -> List<Int> {
 pub fn sizes(layout: Layout) -> List<Int> { layout.slots.map(slot => slot.size) }
 pub fn counts(layout: Layout) -> List<Int> { layout.slots.map(slot => slot.count) }
 
-// The README's table, and its lens.
-pub fn long_table() -> Strip {
-  Strip.new(List.filled(100_000, 20), 600, detail_sizes: [4, 12])
-}
-
-pub fn reading_lens() -> Lens { Lens { scale: 1.0, radius: 100.0 } }
-
 // Returns an item's slot, having checked that it's alone there.
 pub fn own_slot(layout: Layout, item: Int) -> Slot {
   slot = layout.slot_of(item) else panic("it's an item")
   expect slot.count == 1
   slot
+}
+
+pub fn expect_extent(layout: Layout, item: Int, size: Int, start: Int) {
+  slot = own_slot(layout, item)
+  expect slot.size == size and slot.start == start
 }
 
 // Rule 1 of NOTES.md: the slots use each pixel and each item once, in order.

@@ -1,10 +1,8 @@
 // How the kept item, which is that of the first pointer or held focus, shares the room.
 import fisheye { Falloff, Focus, Layout, Lens, Strip, Tracker }
-import ./helpers {
-  BaseSize, Length, base_sizes, long_table, own_slot, plain_item_under, reading_lens,
-}
+import ./helpers { BaseSize, Length, base_sizes, own_slot, plain_item_under }
 import ./model { Curve, Percent, Place, Pointer, Setting, focus_at, plain_pointer }
-import ./tracker { moved_to }
+import ./tables { expect_readable, moved_to, reading_lens, readme_table }
 
 // How many pixels rounding may take from a size.
 const rounding = 2
@@ -45,12 +43,6 @@ fn rows_from(first: Int, count: Int) -> List<Focus> {
   List.filled_by(count, at => :item(first + at))
 }
 
-fn expect_current(tracker: Tracker, row: Int, pixel: Int, at_least: Int) {
-  slot = own_slot(tracker.layout, row)
-  expect tracker.current() == row and slot.has_pixel(pixel)
-  expect slot.size >= at_least
-}
-
 // The seven rows around this one are within a pixel of their sizes under the lens alone, or larger.
 fn expect_readable_around(tracker: Tracker, row: Int, may_be_larger: Bool = false) {
   for at, size in [7, 13, 18, 19, 18, 13, 7] {
@@ -63,16 +55,16 @@ test "a large selection doesn't shrink the current row, or one that a step or a 
   var tracker = moved_to(300)
   tracker.step(17)
   tracker.replace_others(rows_from(80_000, 200))
-  expect_current(tracker, 50_100, 300, at_least: 18)
+  expect_readable(tracker, 50_100, 300, at_least: 18)
   expect_readable_around(tracker, 50_100)
 
   tracker.step(1)
-  expect_current(tracker, 50_101, 300, at_least: 18)
+  expect_readable(tracker, 50_101, 300, at_least: 18)
   expect_readable_around(tracker, 50_101)
 
   tracker.lock()
   tracker.move_to(256)
-  expect_current(tracker, 50_098, 256, at_least: 18)
+  expect_readable(tracker, 50_098, 256, at_least: 18)
 }
 
 test "a distant selection doesn't bundle the rows that I'm reading, and nor does selecting all" {
@@ -82,7 +74,7 @@ test "a distant selection doesn't bundle the rows that I'm reading, and nor does
   for row in 80_000..80_020 { expect own_slot(tracker.layout, row).size >= 7 }
 
   tracker.replace_others(rows_from(0, 100_000))
-  expect_current(tracker, 50_083, 300, at_least: 18)
+  expect_readable(tracker, 50_083, 300, at_least: 18)
   expect_readable_around(tracker, 50_083, may_be_larger: true)
 }
 
@@ -90,15 +82,15 @@ test "selecting from the current row on doesn't bundle the rows after it" {
   var tracker = moved_to(300)
   tracker.step(17)
   tracker.replace_others(rows_from(50_100, 100))
-  expect_current(tracker, 50_100, 300, at_least: 18)
+  expect_readable(tracker, 50_100, 300, at_least: 18)
   for at, size in [17, 12, 6] { expect own_slot(tracker.layout, 50_101 + at).size >= size }
 }
 
 test "a lens that would take all the spare room leaves some for a selected row" {
-  var tracker = Tracker.new(long_table(), Lens { scale: 1.0, radius: 1000.0 })
+  var tracker = Tracker.new(readme_table(), Lens { scale: 1.0, radius: 1000.0 })
   tracker.move_to(300)
   tracker.replace_others([:item(80_000)])
-  expect_current(tracker, 50_083, 300, at_least: 18)
+  expect_readable(tracker, 50_083, 300, at_least: 18)
   expect own_slot(tracker.layout, 80_000).size >= 18
 }
 
@@ -110,28 +102,26 @@ test "selecting doesn't hand the current item's room to small items beside it" {
   expect tracker.current() == 2 and 486 <= own_slot(tracker.layout, 2).size <= 488
 
   tracker.replace_others(rows_from(4, 2))
-  expect_current(tracker, 2, 480, at_least: 485)
+  expect_readable(tracker, 2, 480, at_least: 485)
   expect tracker.layout.slots.all(slot => slot.first >= 2 or slot.size <= 10)
 }
 
-fn short_table(rows: Int) -> Strip { Strip.new(List.filled(rows, 20), 600, detail_sizes: [4, 12]) }
-
 test "the first and last rows of a short table are readable" {
-  var tracker = Tracker.new(short_table(100), reading_lens())
+  var tracker = Tracker.new(readme_table(rows: 100), reading_lens())
   tracker.move_to(5)
-  expect_current(tracker, 0, 5, at_least: 17)
+  expect_readable(tracker, 0, 5, at_least: 17)
   expect own_slot(tracker.layout, 0).start == 0
 
   tracker.move_to(594)
-  expect_current(tracker, 99, 594, at_least: 17)
+  expect_readable(tracker, 99, 594, at_least: 17)
 }
 
 test "the row under the pointer is readable all the way down a short table" {
-  strip = short_table(each(40, 60, 100, 200, 300))
+  strip = readme_table(rows: each(40, 60, 100, 200, 300))
   var tracker = Tracker.new(strip, reading_lens())
   for pixel in 0..600 {
     tracker.move_to(pixel)
-    expect_current(tracker, plain_item_under(strip.resting, pixel), pixel, at_least: 17)
+    expect_readable(tracker, plain_item_under(strip.resting, pixel), pixel, at_least: 17)
   }
 }
 

@@ -1,6 +1,6 @@
 // The rules on strips so long that an F64 can barely tell one position from the next.
 import fisheye { Falloff, Focus, Lens, Strip, max_extent }
-import ./helpers { BaseSize, Length, base_sizes, counts, expect_slots_map, sizes }
+import ./helpers { BaseSize, Length, base_sizes, counts, expect_slots_map, plain_item_under, sizes }
 import ./model { Curve, Heights, Percent, Place, Plain, Setting, compared_with_plain, focus_at }
 
 type Room = screen(Length) | billions(Length) | third_of_limit(Length) | limit(Length)
@@ -49,7 +49,7 @@ test "items that a lens gives a pixel or more aren't bundled, far along the long
   base = [max_extent - 2000] + List.filled(2000, 1)
   strip = Strip.new(base, each(600, 1 << 40, max_extent / 3, max_extent / 10 * 9))
   pixel = strip.resting.slot_of(1000)?.start else panic("it's an item")
-  pointed = helpers.plain_item_under(strip.resting, pixel)
+  pointed = plain_item_under(strip.resting, pixel)
   (focus, item) = each((Focus.item(1000), 1000), (Focus.pointer(pixel), pointed))
   lens = Lens { scale: each(1.0, 1.1, 1.5), radius: 50.0, falloff: Falloff.flat() }
   layout = strip.magnify([focus], lens)

@@ -1,5 +1,6 @@
 import fisheye { Falloff, Focus, FocusOutside, Layout, Lens, Strip }
-import ./helpers { sizes }
+import ./helpers { counts, sizes }
+import ./tables { reading_lens, readme_table }
 
 fn sizes_of(layout: Layout, from: Int, to: Int) -> List<Int> {
   layout.slots.filter(slot => from <= slot.first < to).map(slot => slot.size)
@@ -14,8 +15,8 @@ test "the focus gets the lens's scale, and the others share what's left" {
 }
 
 test "rows near the focus of a long table are readable, and distant ones are bundled" {
-  strip = Strip.new(List.filled(100_000, 20), 600, detail_sizes: [4, 12])
-  layout = strip.magnify([:item(70_000)], Lens { scale: 1.0, radius: 100.0 })
+  strip = readme_table()
+  layout = strip.magnify([:item(70_000)], reading_lens())
   expect sizes_of(layout, 69_997, 70_004) == [7, 13, 18, 20, 18, 13, 7]
   expect [70_000, 70_003, 70_004].map(row => layout.slot_of(row)?.detail else -1) == [2, 1, 0]
   expect layout.slot_of(5) is some(slot) and slot.is_bundle()
@@ -56,7 +57,7 @@ test "with no focus, no spare room or a weak lens, the strip stays at rest" {
 
 test "a weak lens keeps the resting bundles, even with a center just short of a pixel's edge" {
   strip = Strip.new([999_999, 1, 1, 999_999], 2)
-  expect helpers.counts(strip.resting) == [2, 2]
+  expect counts(strip.resting) == [2, 2]
   expect strip.magnify([:item(1)], flat_lens(1e-9, 10.0)).slots == strip.resting.slots
 }
 

@@ -1,6 +1,9 @@
 // Compares the package with a slow, plain version that integrates the interest item by item.
 import fisheye { Falloff, Focus, Layout, Lens, Strip, max_extent }
-import ./helpers { BaseSize, Length, base_sizes, expect_mappings, expect_pinned, expect_tiling }
+import ./helpers {
+  BaseSize, Length, base_sizes, expect_mappings, expect_pinned, expect_slots_map, expect_tiling,
+  own_slot, plain_item_under,
+}
 
 // The package draws the smooth curve and the dome with straight pieces, and the model doesn't.
 const curve_slack = 0.02
@@ -171,7 +174,7 @@ fn Plain.spread(
 pub data Pointer { item: Int, pixel: F64, original: F64, anchor: F64 }
 
 pub fn plain_pointer(strip: Strip, base: [Int], pixel: Int) -> Pointer {
-  item = helpers.plain_item_under(strip.resting, pixel)
+  item = plain_item_under(strip.resting, pixel)
   slot = strip.resting.slots.first_where(each => each.has_pixel(pixel)) else panic("it's inside")
   along = (F64(pixel) + 0.5) / F64(strip.resting.length)
   through = if slot.count > 1 { along } else { (F64(pixel - slot.start) + along) / F64(slot.size) }
@@ -278,7 +281,7 @@ fn Plain.held_edges(
 
   // It's over the nearest pixel that it has half of, or that has half of it. Where that's
   // too close to call, we go by the layout.
-  slot = helpers.own_slot(layout, item)
+  slot = own_slot(layout, item)
   inset = min(size, 1.0) / 2.0
   [low, high] = [start - slack, start + slack].map(from => {
     min(max(wanted, (from + inset).floor()), (from + size - inset).floor()).clamp(first, last)
@@ -304,7 +307,7 @@ pub fn focus_at(place: Place, base: [Int], length: Int) -> Focus {
 fn simplified(foci: [Focus], resting: Layout) -> List<Focus> {
   at = foci.find_where(focus => focus is :pointer(_) | :held(_, _)) else return foci
   :held(item, pixel) = foci[at] else return foci
-  if helpers.plain_item_under(resting, pixel) != item { return foci }
+  if plain_item_under(resting, pixel) != item { return foci }
   foci[..at] + [Focus.pointer(pixel)] + foci[at + 1..]
 }
 
@@ -420,7 +423,7 @@ test "extreme lenses and strips still keep the rules" {
       layout = strip.magnify([:pointer(pixel), :item(0)], lens)
       expect_tiling(layout, base.size, length)
       expect_pinned(strip, layout, pixel)
-      helpers.expect_slots_map(layout, base)
+      expect_slots_map(layout, base)
       for item in 0..base.size {
         held = strip.magnify([:held(item, pixel), :item(0)], lens)
         expect_tiling(held, base.size, length)

@@ -1,5 +1,6 @@
 import fisheye { Lens, Strip }
 import ./helpers { BaseSize, Length, base_sizes, counts, expect_pinned, expect_tiling, sizes }
+import ./tables { reading_lens, readme_table }
 
 test "a pointer picks the middle of a bundle, and can reach both ends" {
   strip = Strip.new(List.filled(1000, 20), 4)
@@ -34,8 +35,8 @@ test "the first pointer keeps its item whatever other foci there are" {
 }
 
 test "the row under the pointer is readable all the way down a long table" {
-  strip = Strip.new(List.filled(100_000, 20), 600)
-  lens = Lens { scale: 1.0, radius: 100.0 }
+  strip = readme_table(detail_sizes: [])
+  lens = reading_lens()
   for pixel in 0..600 {
     expect strip.magnify([:pointer(pixel)], lens).slot_at(pixel) is some(slot)
       and 19 <= slot.size <= 21

@@ -1,24 +1,19 @@
 // Replaces a tracker's other foci.
 import fisheye { Falloff, Focus, FocusOutside, Lens, Strip, Tracker }
-import ./helpers { long_table, own_slot, reading_lens }
-import ./tracker { expect_layout_of, expect_readable, moved_to }
-
-fn with_selected(row: Int) -> Tracker { Tracker.new(long_table(), reading_lens(), [:item(row)]) }
-
-fn expect_row(tracker: Tracker, row: Int, size: Int, start: Int) {
-  slot = own_slot(tracker.layout, row)
-  expect slot.size == size and slot.start == start
+import ./helpers { expect_extent, own_slot }
+import ./tables {
+  expect_layout_of, expect_readable, moved_to, reading_lens, readme_table, table_tracker,
 }
 
 test "with no pointer, the new foci are laid out alone" {
-  var tracker = Tracker.new(long_table(), reading_lens())
+  var tracker = table_tracker()
   tracker.replace_others([:item(80_000)])
   expect tracker.current() is none
   expect_layout_of(tracker, [:item(80_000)])
-  expect_row(tracker, 80_000, size: 20, start: 440)
+  expect_extent(tracker.layout, 80_000, size: 20, start: 440)
 
   tracker.replace_others([])
-  expect tracker.layout.slots == long_table().resting.slots
+  expect tracker.layout.slots == readme_table().resting.slots
 }
 
 test "the new foci come after the pointer, and the old ones no longer count" {
@@ -27,8 +22,8 @@ test "the new foci come after the pointer, and the old ones no longer count" {
     tracker.replace_others([:item(80_000)])
     expect tracker.current() == 50_083
     expect_layout_of(tracker, [:pointer(300), :item(80_000)])
-    expect_row(tracker, 50_083, size: 19, start: 291)
-    expect_row(tracker, 80_000, size: 20, start: 480)
+    expect_extent(tracker.layout, 50_083, size: 19, start: 291)
+    expect_extent(tracker.layout, 80_000, size: 20, start: 480)
   }
 
   tracker.replace_others([])
@@ -45,9 +40,9 @@ test "selecting keeps the steps and the pointer's pixel, and later steps use the
 
   for row in [50_100, 50_101] {
     expect tracker.current() == row
-    expect_row(tracker, row, size: 19, start: 291)
-    expect_row(tracker, 20_000, size: 20, start: 100)
-    expect_row(tracker, 80_000, size: 20, start: 480)
+    expect_extent(tracker.layout, row, size: 19, start: 291)
+    expect_extent(tracker.layout, 20_000, size: 20, start: 100)
+    expect_extent(tracker.layout, 80_000, size: 20, start: 480)
     tracker.step(1)
   }
 }
@@ -63,7 +58,7 @@ test "selecting keeps the lock" {
 
 test "a refused list names its first bad focus, and changes nothing" {
   bad: Focus = each(:item(100_000), :pointer(600), :held(5, -1), :position(0.0 / 0.0))
-  var tracker = with_selected(20_000)
+  var tracker = table_tracker([:item(20_000)])
   tracker.move_to(300)
   expect tracker.replace_others([:item(80_000), bad]) fails FocusOutside { index: 1 }
   expect tracker.replace_others([bad, :item(-1)]) fails FocusOutside { index: 0 }
@@ -72,11 +67,11 @@ test "a refused list names its first bad focus, and changes nothing" {
 
   tracker.move_to(330)
   expect_layout_of(tracker, [:pointer(330), :item(20_000)])
-  expect_row(tracker, 20_000, size: 19, start: 106)
+  expect_extent(tracker.layout, 20_000, size: 19, start: 106)
 }
 
 test "leaving keeps the latest foci" {
-  var tracker = with_selected(20_000)
+  var tracker = table_tracker([:item(20_000)])
   tracker.move_to(300)
   tracker.lock()
   tracker.replace_others([:item(80_000)])
@@ -92,12 +87,12 @@ test "a row that has given way isn't pulled back to the pointer" {
   var tracker = moved_to(300)
   if each(false, true) { tracker.lock() }
   tracker.step(-50_081)
-  expect_row(tracker, 2, size: 20, start: 40)
+  expect_extent(tracker.layout, 2, size: 20, start: 40)
 
   tracker.replace_others([:item(80_000)])
   expect tracker.current() == 2
-  expect_row(tracker, 2, size: 20, start: 40)
-  expect_row(tracker, 80_000, size: 20, start: 460)
+  expect_extent(tracker.layout, 2, size: 20, start: 40)
+  expect_extent(tracker.layout, 80_000, size: 20, start: 460)
 
   tracker.step(50_081)
   expect_layout_of(tracker, [:pointer(300), :item(80_000)])
@@ -119,7 +114,7 @@ test "the lens comes to a current row that would slip from under the pointer" {
   var tracker = moved_to(300)
   tracker.lock()
   tracker.move_to(328)
-  slipped = long_table().magnify([:pointer(300), :item(50_085)], reading_lens())
+  slipped = readme_table().magnify([:pointer(300), :item(50_085)], reading_lens())
   expect not own_slot(slipped, 50_085).has_pixel(328)
 
   tracker.replace_others([:item(50_085)])
@@ -128,7 +123,7 @@ test "the lens comes to a current row that would slip from under the pointer" {
 }
 
 test "the lens comes to a current row that deselecting would bundle, and stays there" {
-  var tracker = with_selected(80_000)
+  var tracker = table_tracker([:item(80_000)])
   tracker.move_to(300)
   tracker.lock()
   tracker.move_to(490)
@@ -142,7 +137,7 @@ test "the lens comes to a current row that deselecting would bundle, and stays t
 }
 
 test "the lens comes to a current row that deselecting would cost its detail" {
-  var tracker = with_selected(50_086)
+  var tracker = table_tracker([:item(50_086)])
   tracker.move_to(300)
   tracker.lock()
   tracker.move_to(346)
@@ -150,16 +145,16 @@ test "the lens comes to a current row that deselecting would cost its detail" {
 
   tracker.replace_others([])
   expect_readable(tracker, 50_086, 346)
-  expect_row(tracker, 50_086, size: 20, start: 335)
+  expect_extent(tracker.layout, 50_086, size: 20, start: 335)
   expect_layout_of(tracker, [:held(50_086, 346)])
 }
 
 test "a tracker with no lens of its own gets one for a current row that would lose detail" {
-  var tracker = Tracker.new(long_table(), reading_lens(), [:item(80_000), :item(80_003)])
+  var tracker = table_tracker([:item(80_000), :item(80_003)])
   tracker.lock()
   tracker.move_to(405)
   expect_layout_of(tracker, [:item(80_000), :item(80_003)])
-  shrunk = own_slot(long_table().magnify([:item(80_003)], reading_lens()), 80_000)
+  shrunk = own_slot(readme_table().magnify([:item(80_003)], reading_lens()), 80_000)
   expect shrunk.has_pixel(405) and shrunk.detail == 1
 
   tracker.replace_others([:item(80_003)])
@@ -168,7 +163,7 @@ test "a tracker with no lens of its own gets one for a current row that would lo
 }
 
 test "a tracker that was locked before its first move gets a lens only when it needs one" {
-  var tracker = with_selected(80_000)
+  var tracker = table_tracker([:item(80_000)])
   tracker.lock()
   tracker.move_to(450)
   tracker.replace_others([:position(1_600_012.0)])
@@ -187,18 +182,18 @@ test "an item that a locked move held doesn't give way to new foci" {
 
   tracker.replace_others([:item(8)])
   expect tracker.current() == 3
-  expect_row(tracker, 3, size: 1, start: 2)
+  expect_extent(tracker.layout, 3, size: 1, start: 2)
 }
 
 // Rows 0 and 1 can fill only 40 pixels, and without the foci row 2 is too small to reach from
 // there.
 test "a stepped row that's under the pointer doesn't give way to new foci" {
-  (strip, lens) = (long_table(), Lens { scale: 1.0, radius: 5.0, falloff: Falloff.flat() })
+  (strip, lens) = (readme_table(), Lens { scale: 1.0, radius: 5.0, falloff: Falloff.flat() })
   foci: List<Focus> = [:position(45.0), :position(55.0)]
   var tracker = Tracker.new(strip, lens, foci)
   tracker.move_to(55)
   tracker.step(2 - (try tracker.current()))
-  expect_row(tracker, 2, size: 20, start: 40)
+  expect_extent(tracker.layout, 2, size: 20, start: 40)
   expect not own_slot(strip.magnify([:held(2, 55)], lens), 2).has_pixel(55)
 
   tracker.replace_others([])

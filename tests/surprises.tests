@@ -1,7 +1,7 @@
 // Answers that may surprise a user, but follow from the rules.
 import fisheye { Lens, Strip, Tracker }
-import ./helpers { long_table, own_slot, reading_lens, sizes }
-import ./tracker { moved_to }
+import ./helpers { expect_extent, own_slot, sizes }
+import ./tables { moved_to, reading_lens, readme_table, table_tracker }
 
 test "a slow locked pointer skips rows once a side is down to its least context, but steps don't" {
   var tracker = moved_to(300), visited = List<Int>()
@@ -20,39 +20,38 @@ test "a slow locked pointer skips rows once a side is down to its least context,
   expect tracker.current() == 50_385
 
   tracker.step(-1)
-  slot = own_slot(tracker.layout, 50_384)
-  expect tracker.current() == 50_384 and slot.start == 506 and slot.size == 20
+  expect tracker.current() == 50_384
+  expect_extent(tracker.layout, 50_384, size: 20, start: 506)
 }
 
 test "with no detail sizes, a locked move leaves a tiny row tiny" {
   (detail_sizes, size, start) = each((List<Int>(), 2, 348), ([4, 12], 20, 337))
-  var tracker = Tracker.new(Strip.new(List.filled(100_000, 20), 600, detail_sizes), reading_lens())
+  var tracker = Tracker.new(readme_table(detail_sizes: detail_sizes), reading_lens())
   tracker.move_to(300)
   pointed = tracker.layout.slots
   tracker.lock()
   tracker.move_to(348)
 
-  slot = own_slot(tracker.layout, 50_087)
-  expect tracker.current() == 50_087 and slot.start == start and slot.size == size
+  expect tracker.current() == 50_087
+  expect_extent(tracker.layout, 50_087, size, start)
   expect (tracker.layout.slots == pointed) == detail_sizes.is_empty()
 }
 
 test "a second pointer's row can move from under it" {
-  strip = long_table()
+  strip = readme_table()
   layout = strip.magnify([:pointer(300), :pointer(400)], reading_lens())
-  (first, second) = (own_slot(layout, 50_083), own_slot(layout, 66_750))
-  expect first.start == 291 and first.size == 19
-  expect second.start == 437 and second.size == 20
+  expect_extent(layout, 50_083, size: 19, start: 291)
+  expect_extent(layout, 66_750, size: 20, start: 437)
   expect strip.item_under(400) == 66_750
   expect layout.slot_at(400) is some(slot) and slot.is_bundle() and not slot.has_item(66_750)
 }
 
 test "a selected row is bundled where its side has no room to spare" {
-  var tracker = Tracker.new(long_table(), reading_lens(), [:item(20_000)])
+  var tracker = table_tracker([:item(20_000)])
   tracker.move_to(10)
   tracker.step(48_250)
-  slot = own_slot(tracker.layout, 50_000)
-  expect tracker.current() == 50_000 and slot.start == 75 and slot.size == 20
+  expect tracker.current() == 50_000
+  expect_extent(tracker.layout, 50_000, size: 20, start: 75)
   expect tracker.layout.slot_at(30) is some(bundle)
     and bundle.is_bundle()
     and bundle.has_item(20_000)

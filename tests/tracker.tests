@@ -1,24 +1,10 @@
-import fisheye { Focus, FocusOutside, Lens, PixelOutside, Strip, Tracker }
-import ./helpers { BaseSize, Length, base_sizes, counts, long_table, own_slot, reading_lens }
+import fisheye { FocusOutside, Lens, PixelOutside, Strip, Tracker }
+import ./helpers { BaseSize, Length, base_sizes, counts, expect_extent, own_slot }
 import ./model { Percent }
-
-pub fn moved_to(pixel: Int) -> Tracker {
-  var tracker = Tracker.new(long_table(), reading_lens())
-  tracker.move_to(pixel)
-  tracker
-}
-
-pub fn expect_layout_of(tracker: Tracker, foci: [Focus]) {
-  expect tracker.layout.slots == long_table().magnify(foci, reading_lens()).slots
-}
-
-pub fn expect_readable(tracker: Tracker, row: Int, pixel: Int) {
-  slot = own_slot(tracker.layout, row)
-  expect tracker.current() == row and slot.has_pixel(pixel) and slot.detail == 2
-}
+import ./tables { expect_layout_of, expect_readable, moved_to, reading_lens, table_tracker }
 
 test "a tracker starts with only its other foci, and leaving brings them back" {
-  var tracker = Tracker.new(long_table(), reading_lens(), [:item(80_000)])
+  var tracker = table_tracker([:item(80_000)])
   for _ in 0..2 {
     tracker.step(1)
     expect tracker.current() is none
@@ -32,9 +18,7 @@ test "a tracker starts with only its other foci, and leaving brings them back" {
 }
 
 test "the other foci are checked when a tracker is made" {
-  expect Tracker.new(long_table(), reading_lens(), [:item(5), :held(5, 600)]) fails FocusOutside {
-    index: 1,
-  }
+  expect table_tracker([:item(5), :held(5, 600)]) fails FocusOutside { index: 1 }
 }
 
 test "steps reach the rows between two pixels, and a twitch or a refused move doesn't lose them" {
@@ -61,8 +45,8 @@ test "a step stops at the ends, and giving way doesn't move the pointer" {
   var tracker = moved_to(300)
   for amount in [by, by.sign()] {
     tracker.step(amount)
-    slot = own_slot(tracker.layout, row)
-    expect tracker.current() == row and slot.start == start and slot.size == 20
+    expect tracker.current() == row
+    expect_extent(tracker.layout, row, size: 20, start: start)
     expect_layout_of(tracker, [:held(row, 300)])
   }
 
@@ -117,8 +101,8 @@ test "locked, a readable row stays where it is, and a small one gets the lens" {
   tracker.lock()
   tracker.move_to(330)
   expect_layout_of(tracker, [:pointer(300)])
-  slot = own_slot(tracker.layout, 50_085)
-  expect tracker.current() == 50_085 and slot.start == 328 and slot.size == 13
+  expect tracker.current() == 50_085
+  expect_extent(tracker.layout, 50_085, size: 13, start: 328)
 
   expect own_slot(tracker.layout, 50_086).size == 7
   tracker.move_to(343)
@@ -145,7 +129,7 @@ test "a locked move picks the middle of the bundle that's now drawn" {
 }
 
 test "a locked move can land on a selected row, and leaving unlocks" {
-  var tracker = Tracker.new(long_table(), reading_lens(), [:item(80_000)])
+  var tracker = table_tracker([:item(80_000)])
   tracker.move_to(300)
   slot = own_slot(tracker.layout, 80_000)
   expect slot.start == 480 and slot.size == 20
@@ -172,7 +156,7 @@ test "a locked move doesn't give way, even where a held focus would" {
   tracker.lock()
   for pixel in pixels { tracker.move_to(pixel) }
 
-  slot = own_slot(tracker.layout, item)
-  expect tracker.current() == item and slot.start == pixels[2] and slot.size == 1
+  expect tracker.current() == item
+  expect_extent(tracker.layout, item, size: 1, start: pixels[2])
   expect not own_slot(strip.magnify([:held(item, pixels[2])], lens), item).has_pixel(pixels[2])
 }

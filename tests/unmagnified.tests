@@ -1,7 +1,8 @@
 // A tracker whose lens magnifies nothing.
 import fisheye { Layout, Lens, Strip, Tracker }
-import ./helpers { BaseSize, Length, base_sizes, own_slot, reading_lens }
+import ./helpers { BaseSize, Length, base_sizes, expect_extent, own_slot }
 import ./model { Percent, Place, Setting, focus_at }
+import ./tables { reading_lens }
 
 // No item is more than three pixels from where it rests, or larger than rounding could make it.
 fn expect_near_rest(layout: Layout, resting: Layout) {
@@ -51,8 +52,8 @@ test "a tiny item that a slow locked pointer has pushed three pixels along still
   tracker.lock()
   for pixel in 0..=3 { tracker.move_to(pixel) }
 
-  slot = own_slot(tracker.layout, 11)
-  expect tracker.current() == 11 and slot.start == 3 and slot.size == 1
+  expect tracker.current() == 11
+  expect_extent(tracker.layout, 11, size: 1, start: 3)
 }
 
 type Run = Int where 1 <= it <= 100
