@@ -2,7 +2,7 @@
 // plain version could share a mistake with the package.
 import fisheye { Focus, Layout, Lens, Strip, Tracker }
 import ./helpers { counts }
-import ./model { Percent, Place, Setting, focus_at }
+import ./scenes { Percent, Place, Setting, focus_at }
 
 const usual = 20
 

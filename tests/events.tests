@@ -1,9 +1,7 @@
 // Gives a tracker any events, and checks each one against a plain reading of its rules.
 import fisheye { Focus, FocusOutside, Layout, Lens, PixelOutside, Strip, Tracker }
-import ./helpers {
-  BaseSize, Length, base_sizes, expect_mappings, expect_tiling, own_slot, plain_item_under,
-}
-import ./model { Percent, Place, Setting, focus_at }
+import ./helpers { expect_mappings, expect_tiling, own_slot, plain_item_under }
+import ./scenes { Items, Length, Percent, Place, Setting, focus_at }
 
 type Few = Int where -3 <= it <= 3
 
@@ -190,8 +188,7 @@ fn Expected.apply(edit self, edit tracker: Tracker, event: Event) {
 }
 
 test "a tracker follows its rules through any events" (
-  first: BaseSize,
-  rest: List<BaseSize>,
+  items: Items,
   length: Length,
   detail_sizes: List<Length>,
   places: List<Place>,
@@ -201,7 +198,7 @@ test "a tracker follows its rules through any events" (
   events: List<Event>,
   stays_locked: Bool,
 ) {
-  base = base_sizes(first, rest)
+  base = items.base_sizes()
   strip = Strip.new(base, length, detail_sizes.map(size => Int(size)))
   others = places.first_items(2).map(place => focus_at(place, base, length))
   lens = Lens {

@@ -1,8 +1,6 @@
 import fisheye { Falloff, Focus, FocusOutside, Lens, Slot, Strip }
-import ./helpers {
-  BaseSize, Length, base_sizes, counts, expect_extent, own_slot, plain_item_under, sizes,
-}
-import ./model { Percent, Place, Setting, focus_at }
+import ./helpers { counts, expect_extent, own_slot, plain_item_under, sizes }
+import ./scenes { Items, Length, Percent, Place, Setting, focus_at }
 import ./tables { reading_lens, readme_table }
 
 fn held_row(row: Int, pixel: Int) -> Slot {
@@ -97,12 +95,11 @@ test "giving way to the middle of a pixel doesn't bundle items that min_context 
 }
 
 test "holding a pointer's own item gives its layout, at every pixel and with any other foci" (
-  first: BaseSize,
-  rest: List<BaseSize>,
+  items: Items,
   length: Length,
   places: List<Place>,
 ) {
-  base = base_sizes(first, rest)
+  base = items.base_sizes()
   strip = Strip.new(base, length)
   others = places.first_items(3).map(place => focus_at(place, base, length))
   for pixel in 0..length {
@@ -113,15 +110,14 @@ test "holding a pointer's own item gives its layout, at every pixel and with any
 
 // This is worked out from the base sizes alone, since the plain version could share a mistake.
 test "a held item is never too large, and is over any pixel that suits both sides" (
-  first: BaseSize,
-  rest: List<BaseSize>,
+  items: Items,
   extra: Length,
   row: Percent,
   zoom: Setting,
   reach: Setting,
   context: Percent,
 ) {
-  base = base_sizes(first, rest)
+  base = items.base_sizes()
   (length, item) = (2 + extra, (base.size - 1) * row / 100)
   strip = Strip.new(base, length)
   resting = F64(length) / F64(base.sum())

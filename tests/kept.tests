@@ -1,7 +1,8 @@
 // How the kept item, which is that of the first pointer or held focus, shares the room.
 import fisheye { Falloff, Focus, Layout, Lens, Strip, Tracker }
-import ./helpers { BaseSize, Length, base_sizes, own_slot, plain_item_under }
-import ./model { Curve, Percent, Place, Pointer, Setting, focus_at, plain_pointer }
+import ./helpers { own_slot, plain_item_under }
+import ./model { Pointer, plain_pointer }
+import ./scenes { Curve, Items, Length, Percent, Place, Setting, focus_at }
 import ./tables { expect_readable, moved_to, reading_lens, readme_table }
 
 // How many pixels rounding may take from a size.
@@ -9,8 +10,7 @@ const rounding = 2
 
 // Any strip and lens. The settings are relative to the strip, so that most have a visible effect.
 data Scene {
-  first: BaseSize,
-  rest: List<BaseSize>,
+  items: Items,
   extra_pixels: Length,
   curve: Curve,
   zoom: Setting,
@@ -18,7 +18,7 @@ data Scene {
   context: Percent,
 }
 
-fn Scene.base(self) -> List<Int> { base_sizes(@first, @rest) }
+fn Scene.base(self) -> List<Int> { @items.base_sizes() }
 fn Scene.length(self) -> Int { 2 + @extra_pixels }
 
 fn Scene.lens(self) -> Lens {

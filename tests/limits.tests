@@ -1,7 +1,8 @@
 // The rules on strips so long that an F64 can barely tell one position from the next.
 import fisheye { Falloff, Focus, Lens, Strip, max_extent }
-import ./helpers { BaseSize, Length, base_sizes, counts, expect_slots_map, plain_item_under, sizes }
-import ./model { Curve, Heights, Percent, Place, Plain, Setting, compared_with_plain, focus_at }
+import ./helpers { counts, expect_slots_map, plain_item_under, sizes }
+import ./model { Plain, compared_with_plain }
+import ./scenes { Curve, Heights, Items, Length, Percent, Place, Setting, focus_at }
 
 type Room = screen(Length) | billions(Length) | third_of_limit(Length) | limit(Length)
 
@@ -63,12 +64,8 @@ test "an item of three pixels isn't bundled beside a pointer, at the end of the 
   expect counts(strip.magnify([:pointer(pixel)], lens)) == [1, 1, 1, 1, 1]
 }
 
-test "a vast strip at rest keeps the rules exactly" (
-  first: BaseSize,
-  rest: List<BaseSize>,
-  room: Room,
-) {
-  base = enlarged(base_sizes(first, rest))
+test "a vast strip at rest keeps the rules exactly" (items: Items, room: Room) {
+  base = enlarged(items.base_sizes())
   resting = Strip.new(base, room.pixels()).resting
   expect_slots_map(resting, base)
 
@@ -112,8 +109,7 @@ test "two foci that nearly coincide, on a vast strip, give the plain version's l
 
 // Only straight pieces are the same in the model, to the pixel, at these lengths.
 test "a wide lens on a vast strip gives the plain version's layout" (
-  first: BaseSize,
-  rest: List<BaseSize>,
+  items: Items,
   room: Room,
   places: List<Place>,
   heights: Heights,
@@ -121,7 +117,7 @@ test "a wide lens on a vast strip gives the plain version's layout" (
   reach: Setting,
   context: Percent,
 ) {
-  base = enlarged(base_sizes(first, rest))
+  base = enlarged(items.base_sizes())
   length = room.pixels()
   expect_rules(base, length, places.map(place => focus_at(place, base, length)), Plain {
     curve: :joined(heights),
@@ -132,8 +128,7 @@ test "a wide lens on a vast strip gives the plain version's layout" (
 }
 
 test "a lens on small items far along a vast strip gives the plain version's layout" (
-  first: BaseSize,
-  rest: List<BaseSize>,
+  items: Items,
   are_last: Bool,
   room: Room,
   places: List<Place>,
@@ -141,7 +136,7 @@ test "a lens on small items far along a vast strip gives the plain version's lay
   zoom: Setting,
   reach: Setting,
 ) {
-  small = base_sizes(first, rest)
+  small = items.base_sizes()
   after: List<Int> = if are_last { [] } else { [max_extent / 3] }
   before = max_extent - small.sum() - after.sum()
   base = [before] + small + after

@@ -1,12 +1,9 @@
 import fisheye { Strip }
-import ./helpers { BaseSize, Length, base_sizes, expect_mappings }
+import ./helpers { expect_mappings }
+import ./scenes { Items, Length }
 
-test "lookups agree with a scan of the slots" (
-  first: BaseSize,
-  rest: List<BaseSize>,
-  length: Length,
-) {
-  layout = Strip.new(base_sizes(first, rest), length).resting
+test "lookups agree with a scan of the slots" (items: Items, length: Length) {
+  layout = Strip.new(items.base_sizes(), length).resting
   for item in -1..=layout.item_count {
     expect layout.slot_of(item) == layout.slots.first_where(slot => slot.has_item(item))
   }
@@ -29,7 +26,7 @@ test "positions outside the strip map to nothing" {
   expect layout.to_magnified(position) is none and layout.to_original(position) is none
 }
 
-test "the mappings agree with the slots" (first: BaseSize, rest: List<BaseSize>, length: Length) {
-  base = base_sizes(first, rest)
+test "the mappings agree with the slots" (items: Items, length: Length) {
+  base = items.base_sizes()
   expect_mappings(Strip.new(base, length).resting, base)
 }

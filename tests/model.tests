@@ -1,38 +1,14 @@
 // Compares the package with a slow, plain version that integrates the interest item by item.
-import fisheye { Falloff, Focus, Layout, Lens, Strip, max_extent }
+import fisheye { Focus, Layout, Lens, Strip, max_extent }
 import ./helpers {
-  BaseSize, Length, base_sizes, expect_mappings, expect_pinned, expect_slots_map, expect_tiling,
-  own_slot, plain_item_under,
+  expect_mappings, expect_pinned, expect_slots_map, expect_tiling, own_slot, plain_item_under,
 }
+import ./scenes { Curve, Items, Length, Percent, Place, Setting, falling, focus_at }
 
 // The package draws the smooth curve and the dome with straight pieces, and the model doesn't.
 const curve_slack = 0.02
 
-// A user gives `dome` as a function, and `joined` as a list of heights.
-pub type Curve = flat | linear | smooth | dome | joined(Heights)
-pub type Heights = List<Percent> where 2 <= it.size <= 6
-pub type Percent = Int where 0 <= it <= 100
-pub type Setting = Int where 1 <= it <= 400
-pub type Place = pointer(Percent) | held(Percent, Percent) | item(Percent) | position(Percent)
-
 pub data Plain { curve: Curve, scale: F64, radius: F64, min_context: F64, centers: List<F64> = [] }
-
-// Makes any heights a falloff's, by putting them in order and raising the first above 0.
-fn falling(heights: Heights) -> List<F64> {
-  var ordered = heights.sorted().reversed().map(height => F64(height))
-  ordered[0] = max(ordered[0], 1.0)
-  ordered
-}
-
-pub fn Curve.falloff(self) -> Falloff {
-  match self {
-    :flat => Falloff.flat()
-    :linear => Falloff.linear()
-    :smooth => Falloff.smooth()
-    :dome => Falloff.of_curve(d => 3.0 - 2.0 * d * d)
-    :joined(heights) => Falloff.of_heights(falling(heights))
-  }
-}
 
 // Straight lines between the heights are the sum of a tent on each one.
 fn joined_height(heights: [F64], d: F64) -> F64 {
@@ -294,15 +270,6 @@ fn Plain.held_edges(
   @edges_around(base, layout.length, Kept { item, pixel, center, start, end: start + size })
 }
 
-pub fn focus_at(place: Place, base: [Int], length: Int) -> Focus {
-  match place {
-    :pointer(percent) => :pointer((length - 1) * percent / 100)
-    :held(item, pixel) => :held((base.size - 1) * item / 100, (length - 1) * pixel / 100)
-    :item(percent) => :item((base.size - 1) * percent / 100)
-    :position(percent) => :position(min(F64(base.sum()) * F64(percent) / 100.0, F64(base.sum())))
-  }
-}
-
 // Replaces the first held focus with a pointer, if it's no different.
 fn simplified(foci: [Focus], resting: Layout) -> List<Focus> {
   at = foci.find_where(focus => focus is :pointer(_) | :held(_, _)) else return foci
@@ -370,8 +337,7 @@ pub fn compared_with_plain(
 }
 
 test "a layout is the plain version's, in whole pixels" (
-  first: BaseSize,
-  rest: List<BaseSize>,
+  items: Items,
   length: Length,
   places: List<Place>,
   curve: Curve,
@@ -379,7 +345,7 @@ test "a layout is the plain version's, in whole pixels" (
   reach: Setting,
   context: Percent,
 ) {
-  base = base_sizes(first, rest)
+  base = items.base_sizes()
   foci = places.map(place => focus_at(place, base, length))
 
   // The settings are relative to the strip, so that most of them have a visible effect.

@@ -1,5 +1,6 @@
 import fisheye { Lens, Strip }
-import ./helpers { BaseSize, Length, base_sizes, counts, expect_pinned, expect_tiling, sizes }
+import ./helpers { counts, expect_pinned, expect_tiling, sizes }
+import ./scenes { Items, Length }
 import ./tables { reading_lens, readme_table }
 
 test "a pointer picks the middle of a bundle, and can reach both ends" {
@@ -14,12 +15,8 @@ test "each pixel of a two-pixel bundle picks the middle of its own half" {
   expect strip.item_under(2) == 3 and strip.item_under(3) == 7
 }
 
-test "the item under the pointer stays under it, at every pixel" (
-  first: BaseSize,
-  rest: List<BaseSize>,
-  length: Length,
-) {
-  base = base_sizes(first, rest)
+test "the item under the pointer stays under it, at every pixel" (items: Items, length: Length) {
+  base = items.base_sizes()
   strip = Strip.new(base, length)
   for pixel in 0..length {
     layout = strip.magnify([:pointer(pixel)], Lens { scale: 3.0, radius: 60.0 })

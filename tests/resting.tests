@@ -1,8 +1,9 @@
 import fisheye { Strip, StripError, max_extent }
-import ./helpers { BaseSize, Length, base_sizes, counts, expect_tiling, sizes }
+import ./helpers { counts, expect_tiling, sizes }
+import ./scenes { Items, Length }
 
-test "items that fit exactly keep their base sizes" (first: BaseSize, rest: List<BaseSize>) {
-  base = base_sizes(first, rest)
+test "items that fit exactly keep their base sizes" (items: Items) {
+  base = items.base_sizes()
   expect sizes(Strip.new(base, base.sum()).resting) == base
 }
 
@@ -27,8 +28,8 @@ test "items of exactly a pixel aren't bundled, even with their centers on pixel 
 
 test "one pixel holds everything" { expect counts(Strip.new([7, 1, 900], 1).resting) == [3] }
 
-test "the slots tile the strip" (first: BaseSize, rest: List<BaseSize>, length: Length) {
-  base = base_sizes(first, rest)
+test "the slots tile the strip" (items: Items, length: Length) {
+  base = items.base_sizes()
   expect_tiling(Strip.new(base, length).resting, base.size, length)
 }
 

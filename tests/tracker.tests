@@ -1,6 +1,6 @@
 import fisheye { FocusOutside, Lens, PixelOutside, Strip, Tracker }
-import ./helpers { BaseSize, Length, base_sizes, counts, expect_extent, own_slot }
-import ./model { Percent }
+import ./helpers { counts, expect_extent, own_slot }
+import ./scenes { Items, Length, Percent }
 import ./tables { expect_layout_of, expect_readable, moved_to, reading_lens, table_tracker }
 
 test "a tracker starts with only its other foci, and leaving brings them back" {
@@ -74,12 +74,11 @@ test "in one pixel each item is current in turn, and they stay bundled" {
 }
 
 test "from any pixel, steps of one reach every item in order, and draw it alone" (
-  first: BaseSize,
-  rest: List<BaseSize>,
+  items: Items,
   length: Length,
   along: Percent,
 ) {
-  base = base_sizes(first, rest)
+  base = items.base_sizes()
   var tracker = Tracker.new(Strip.new(base, length), reading_lens())
   tracker.move_to((length - 1) * along / 100)
   for item in reverse 0..(try tracker.current()) {

@@ -1,7 +1,7 @@
 // A tracker whose lens magnifies nothing.
 import fisheye { Layout, Lens, Strip, Tracker }
-import ./helpers { BaseSize, Length, base_sizes, expect_extent, own_slot }
-import ./model { Percent, Place, Setting, focus_at }
+import ./helpers { expect_extent, own_slot }
+import ./scenes { BaseSize, Items, Length, Percent, Place, Setting, focus_at }
 import ./tables { reading_lens }
 
 // No item is more than three pixels from where it rests, or larger than rounding could make it.
@@ -78,7 +78,8 @@ test "under a lens that magnifies nothing, items stay near rest through any even
   is_off_by_scale: Bool,
   events: List<Event>,
 ) {
-  base = base_sizes(first, runs.flat_map(((size, run)) => List.filled(run, size)))
+  rest = runs.flat_map(((size, run)) => List.filled(run, size))
+  base = Items { first, rest }.base_sizes()
   strip = Strip.new(base, length, detail_sizes: [4, 12])
   resting_scale = F64(length) / F64(base.sum())
   var tracker = Tracker.new(
