@@ -16,6 +16,12 @@ test "with no pointer, the new foci are laid out alone" {
   expect tracker.layout.slots == readme_table().resting.slots
 }
 
+test "a pointer among the new foci keeps its item, while the tracker has no focus of its own" {
+  var tracker = Tracker.new(Strip.new([1, 1, 100], 2), Lens { scale: 0.002, radius: 1.0 })
+  tracker.replace_others([:pointer(0), :item(0)])
+  expect_extent(tracker.layout, 0, size: 1, start: 0)
+}
+
 test "the new foci come after the pointer, and the old ones no longer count" {
   var tracker = moved_to(300)
   for _ in 0..2 {
