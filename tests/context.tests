@@ -2,7 +2,7 @@
 // plain version could share a mistake with the package.
 import fisheye { Focus, Layout, Lens, Strip, Tracker }
 import ./helpers { counts }
-import ./scenes { Percent, Place, Setting, focus_at }
+import ./scenes { Percent, Place, Setting, foci_at }
 
 const usual = 20
 
@@ -116,7 +116,7 @@ test "distant items are only bundled where their share of the resting size is be
   for percent in [kept, 90, 100] {
     length = snug_length(base, percent)
     strip = Strip.new(base, length)
-    others = places.first_items(4).map(place => focus_at(place, base, length))
+    others = foci_at(places.first_items(4), base, length)
     for lens in lenses(strip, percent, zoom, reach) {
       for pixel in 0..length {
         layout = strip.magnify([Focus.pointer(pixel)] + others, lens)

@@ -1,7 +1,7 @@
 // Gives a tracker any events, and checks each one against a plain reading of its rules.
 import fisheye { Focus, FocusOutside, Layout, Lens, PixelOutside, Strip, Tracker }
 import ./helpers { expect_mappings, expect_tiling, own_slot, plain_item_under }
-import ./scenes { Items, Length, Percent, Place, Setting, focus_at }
+import ./scenes { Dials, Items, Length, Percent, Place, Scene, foci_at, index_at }
 
 type Few = Int where -3 <= it <= 3
 
@@ -159,7 +159,7 @@ fn Expected.select(edit self, edit tracker: Tracker, item: Int) {
 
 fn Expected.apply(edit self, edit tracker: Tracker, event: Event) {
   match event {
-    :jump(percent) => @move_to(edit tracker, (@layout.length - 1) * percent / 100)
+    :jump(percent) => @move_to(edit tracker, index_at(percent, @layout.length))
     :shift(by) => @move_to(edit tracker, (@pixel else 0) + by)
     :step(by) => @step(edit tracker, by)
     :spin(by) => @step(edit tracker, by)
@@ -176,8 +176,7 @@ fn Expected.apply(edit self, edit tracker: Tracker, event: Event) {
       self = Expected { ..self, own: [], pixel: none, item: none, is_locked: false }
       @layout = @layout_of([])
     }
-    :replace(places) =>
-      @replace_others(edit tracker, places.map(place => focus_at(place, @base, @layout.length)))
+    :replace(places) => @replace_others(edit tracker, foci_at(places, @base, @layout.length))
     :select_near(by) => @select(edit tracker, (@item else 0) + by)
     :repeat_foci => tracker.replace_others(@others)
   }
@@ -192,20 +191,14 @@ test "a tracker follows its rules through any events" (
   length: Length,
   detail_sizes: List<Length>,
   places: List<Place>,
-  zoom: Setting,
-  reach: Setting,
-  context: Percent,
+  dials: Dials,
   events: List<Event>,
   stays_locked: Bool,
 ) {
   base = items.base_sizes()
-  strip = Strip.new(base, length, detail_sizes.map(size => Int(size)))
-  others = places.first_items(2).map(place => focus_at(place, base, length))
-  lens = Lens {
-    scale: F64(zoom) / 10.0 * F64(length) / F64(base.sum()),
-    radius: F64(reach),
-    min_context: F64(context) / 100.0,
-  }
+  scene = Scene.new(base, length, dials)
+  (strip, lens) = (scene.strip(detail_sizes.map(size => Int(size))), scene.lens())
+  others = scene.foci(places.first_items(2))
 
   var tracker = Tracker.new(strip, lens, others)
   layout = strip.magnify(others, lens)

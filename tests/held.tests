@@ -1,6 +1,6 @@
 import fisheye { Falloff, Focus, FocusOutside, Lens, Slot, Strip }
 import ./helpers { counts, expect_extent, own_slot, plain_item_under, sizes }
-import ./scenes { Items, Length, Percent, Place, Setting, focus_at }
+import ./scenes { Dials, Items, Length, Percent, Place, RoomyLength, Scene, foci_at, index_at }
 import ./tables { reading_lens, readme_table }
 
 fn held_row(row: Int, pixel: Int) -> Slot {
@@ -101,7 +101,7 @@ test "holding a pointer's own item gives its layout, at every pixel and with any
 ) {
   base = items.base_sizes()
   strip = Strip.new(base, length)
-  others = places.first_items(3).map(place => focus_at(place, base, length))
+  others = foci_at(places.first_items(3), base, length)
   for pixel in 0..length {
     item = plain_item_under(strip.resting, pixel)
     expect_same_layout(strip, [Focus.held(item, pixel)] + others, [Focus.pointer(pixel)] + others)
@@ -111,22 +111,15 @@ test "holding a pointer's own item gives its layout, at every pixel and with any
 // This is worked out from the base sizes alone, since the plain version could share a mistake.
 test "a held item is never too large, and is over any pixel that suits both sides" (
   items: Items,
-  extra: Length,
+  length: RoomyLength,
   row: Percent,
-  zoom: Setting,
-  reach: Setting,
-  context: Percent,
+  dials: Dials,
 ) {
   base = items.base_sizes()
-  (length, item) = (2 + extra, (base.size - 1) * row / 100)
-  strip = Strip.new(base, length)
-  resting = F64(length) / F64(base.sum())
-  lens = Lens {
-    scale: resting * F64(zoom) / 10.0,
-    radius: F64(reach),
-    min_context: F64(context) / 100.0,
-  }
+  scene = Scene.new(base, length, dials)
+  (strip, lens, item) = (scene.strip(), scene.lens(), index_at(row, base.size))
 
+  resting = F64(length) / F64(base.sum())
   (least, most) = (resting * lens.min_context, max(resting, lens.scale))
   (before, after) = (F64(base[..item].sum()), F64(base[item + 1..].sum()))
   largest = most * F64(base[item]) + 1.0

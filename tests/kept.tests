@@ -2,41 +2,23 @@
 import fisheye { Falloff, Focus, Layout, Lens, Strip, Tracker }
 import ./helpers { own_slot, plain_item_under }
 import ./model { Pointer, plain_pointer }
-import ./scenes { Curve, Items, Length, Percent, Place, Setting, focus_at }
+import ./scenes { Curve, Dials, Items, Percent, Place, RoomyLength, Scene, index_at }
 import ./tables { expect_readable, moved_to, reading_lens, readme_table }
 
 // How many pixels rounding may take from a size.
 const rounding = 2
 
-// Any strip and lens. The settings are relative to the strip, so that most have a visible effect.
-data Scene {
-  items: Items,
-  extra_pixels: Length,
-  curve: Curve,
-  zoom: Setting,
-  reach: Setting,
-  context: Percent,
-}
+// What each of the generated tests here draws.
+data Draw { items: Items, length: RoomyLength, curve: Curve, dials: Dials }
 
-fn Scene.base(self) -> List<Int> { @items.base_sizes() }
-fn Scene.length(self) -> Int { 2 + @extra_pixels }
-
-fn Scene.lens(self) -> Lens {
-  total = F64(@base().sum())
-  Lens {
-    scale: F64(@zoom) / 10.0 * F64(@length()) / total,
-    radius: F64(@reach) / 600.0 * total,
-    falloff: @curve.falloff(),
-    min_context: F64(@context) / 100.0,
-  }
+fn Draw.scene(self) -> Scene {
+  Scene.new(@items.base_sizes(), @length, @dials, @curve, whole_reach: 600)
 }
 
 // Some foci anywhere, then those from an item to the end, and then every item.
 fn Scene.selections(self, places: [Place], from: Percent) -> List<List<Focus>> {
-  base = @base()
-  first = (base.size - 1) * from / 100
-  scattered = places.map(place => focus_at(place, base, @length()))
-  [scattered, rows_from(first, base.size - first), rows_from(0, base.size)]
+  first = index_at(from, @base.size)
+  [@foci(places), rows_from(first, @base.size - first), rows_from(0, @base.size)]
 }
 
 fn rows_from(first: Int, count: Int) -> List<Focus> {
@@ -126,14 +108,15 @@ test "the row under the pointer is readable all the way down a short table" {
 }
 
 test "other foci never make the kept item smaller" (
-  scene: Scene,
+  draw: Draw,
   row: Percent,
   places: List<Place>,
   from: Percent,
 ) {
-  (strip, lens) = (Strip.new(scene.base(), scene.length()), scene.lens())
-  held = (strip.resting.item_count - 1) * row / 100
-  for pixel in 0..scene.length() by 7 {
+  scene = draw.scene()
+  (strip, lens) = (scene.strip(), scene.lens())
+  held = index_at(row, scene.base.size)
+  for pixel in 0..scene.length by 7 {
     pointed = try strip.item_under(pixel)
     for (kept, item) in [(Focus.pointer(pixel), pointed), (Focus.held(held, pixel), held)] {
       alone = own_slot(strip.magnify([kept], lens), item)
@@ -146,18 +129,19 @@ test "other foci never make the kept item smaller" (
 
 // No item reaches the detail size, so every locked move brings the lens to the current item.
 test "selecting never makes an item smaller after a locked move or a step" (
-  scene: Scene,
+  draw: Draw,
   targets: List<(Percent, Percent)>,
   places: List<Place>,
   from: Percent,
 ) {
-  strip = Strip.new(scene.base(), scene.length(), detail_sizes: [scene.length() + 1])
+  scene = draw.scene()
+  strip = scene.strip(detail_sizes: [scene.length + 1])
   var tracker = Tracker.new(strip, scene.lens())
   tracker.lock()
   for (along, row) in targets {
-    tracker.move_to((scene.length() - 1) * along / 100)
+    tracker.move_to(index_at(along, scene.length))
     expect_no_smaller_among(tracker, scene.selections(places, from))
-    tracker.step((strip.resting.item_count - 1) * row / 100 - (try tracker.current()))
+    tracker.step(index_at(row, scene.base.size) - (try tracker.current()))
     expect_no_smaller_among(tracker, scene.selections(places, from))
   }
 }
@@ -172,14 +156,15 @@ fn expect_no_smaller_among(tracker: Tracker, selections: [List<Focus>]) {
 }
 
 test "a pointer's item is never smaller than an ordinary focus at that point makes it" (
-  scene: Scene,
+  draw: Draw,
   places: List<Place>,
 ) {
-  (base, lens) = (scene.base(), scene.lens())
-  strip = Strip.new(base, scene.length())
-  scattered = places.first_items(3).map(place => focus_at(place, base, scene.length()))
+  scene = draw.scene()
+  (base, lens) = (scene.base, scene.lens())
+  strip = scene.strip()
+  scattered = scene.foci(places.first_items(3))
   ordinary = scattered.filter(focus => focus is :item(_) | :position(_))
-  for pixel in 0..scene.length() {
+  for pixel in 0..scene.length {
     Pointer { item, original, .. } = plain_pointer(strip, base, pixel)
     for others in [List<Focus>(), ordinary] {
       pointed = own_slot(strip.magnify([Focus.pointer(pixel)] + others, lens), item)
@@ -191,15 +176,16 @@ test "a pointer's item is never smaller than an ordinary focus at that point mak
 
 // Under a flat lens each item has the full scale or none of it, so this needs no plain version.
 test "the kept item's lens keeps whatever fits in half of each side's spare room" (
-  scene: Scene,
+  draw: Draw,
   row: Percent,
   places: List<Place>,
   from: Percent,
 ) {
-  (base, lens) = (scene.base(), Lens { ..scene.lens(), falloff: Falloff.flat() })
-  strip = Strip.new(base, scene.length())
-  held = (base.size - 1) * row / 100
-  for pixel in 0..scene.length() by 7 {
+  scene = draw.scene()
+  (base, lens) = (scene.base, Lens { ..scene.lens(), falloff: Falloff.flat() })
+  strip = scene.strip()
+  held = index_at(row, base.size)
+  for pixel in 0..scene.length by 7 {
     pointed = try strip.item_under(pixel)
     for (kept, item) in [(Focus.pointer(pixel), pointed), (Focus.held(held, pixel), held)] {
       for others in scene.selections(places, from) {

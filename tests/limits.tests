@@ -1,8 +1,8 @@
 // The rules on strips so long that an F64 can barely tell one position from the next.
 import fisheye { Falloff, Focus, Lens, Strip, max_extent }
 import ./helpers { counts, expect_slots_map, plain_item_under, sizes }
-import ./model { Plain, compared_with_plain }
-import ./scenes { Curve, Heights, Items, Length, Percent, Place, Setting, focus_at }
+import ./model { compared_with_plain }
+import ./scenes { Curve, Dials, Heights, Items, Length, Place, Scene, Setting, foci_at }
 
 type Room = screen(Length) | billions(Length) | third_of_limit(Length) | limit(Length)
 
@@ -20,16 +20,16 @@ fn enlarged(base: [Int]) -> List<Int> {
   base.map(size => if size == 1 { 1 } else { size * (max_extent / base.sum()) })
 }
 
-fn expect_rules(base: [Int], length: Int, foci: [Focus], lens: Plain) {
+fn expect_rules(scene: Scene, foci: [Focus]) {
   // The model keeps each position in one F64.
-  var rounding = F64(length) * 1e-14
+  var rounding = F64(scene.length) * 1e-14
 
   // On each side of a focus, 256 straight pieces miss a curve's area by up to 2 in a million.
-  if lens.curve is :smooth | :dome {
-    rounding += 2e-6 * lens.scale * lens.radius * F64(2 * foci.size)
+  if scene.curve is :smooth | :dome {
+    rounding += 2e-6 * scene.scale * scene.radius * F64(2 * foci.size)
   }
 
-  expect_slots_map(compared_with_plain(base, length, foci, lens, rounding), base)
+  expect_slots_map(compared_with_plain(scene, foci, rounding), scene.base)
 }
 
 test "items that fit exactly keep their base sizes, at the far end of the longest strips" {
@@ -85,26 +85,32 @@ test "a vast strip at rest keeps the rules exactly" (items: Items, room: Room) {
 test "a lens that's barely above the resting scale still moves edges on a long strip" {
   base = enlarged([1, 195, 1, 199])
   (length, total) = (1_999_999_874, F64(base.sum()))
-  lens = Plain {
+  scene = Scene {
+    base,
+    length,
     curve: :linear,
     scale: F64(length) / total,
     radius: 0.41 * total,
     min_context: 0.0,
   }
 
-  expect_rules(base, length, [:pointer(length / 100)], lens)
+  expect_rules(scene, [:pointer(length / 100)])
 }
 
 // The kept lens and the other each take half of the room, so their radii differ only by rounding.
 test "two foci that nearly coincide, on a vast strip, give the plain version's layout" {
   base = enlarged([1, 3, 2, 1])
   (length, total) = (max_extent / 3 + 1, F64(base.sum()))
-  expect_rules(base, length, [:pointer(0), :item(3), :item(0)], Plain {
+  scene = Scene {
+    base,
+    length,
     curve: :linear,
     scale: 1.2 * F64(length) / total,
     radius: 148.0 / 300.0 * total,
     min_context: 0.77,
-  })
+  }
+
+  expect_rules(scene, [:pointer(0), :item(3), :item(0)])
 }
 
 // Only straight pieces are the same in the model, to the pixel, at these lengths.
@@ -113,18 +119,11 @@ test "a wide lens on a vast strip gives the plain version's layout" (
   room: Room,
   places: List<Place>,
   heights: Heights,
-  zoom: Setting,
-  reach: Setting,
-  context: Percent,
+  dials: Dials,
 ) {
   base = enlarged(items.base_sizes())
-  length = room.pixels()
-  expect_rules(base, length, places.map(place => focus_at(place, base, length)), Plain {
-    curve: :joined(heights),
-    scale: F64(zoom) / 10.0 * F64(length) / F64(base.sum()),
-    radius: F64(reach) / 300.0 * F64(base.sum()),
-    min_context: F64(context) / 100.0,
-  })
+  scene = Scene.new(base, room.pixels(), dials, :joined(heights), whole_reach: 300)
+  expect_rules(scene, scene.foci(places))
 }
 
 test "a lens on small items far along a vast strip gives the plain version's layout" (
@@ -141,7 +140,7 @@ test "a lens on small items far along a vast strip gives the plain version's lay
   before = max_extent - small.sum() - after.sum()
   base = [before] + small + after
   resting = Strip.new(base, room.pixels()).resting
-  foci: List<Focus> = places.map(place => match focus_at(place, small, small.size) {
+  foci: List<Focus> = foci_at(places, small, small.size).map(focus => match focus {
     :pointer(item) => :pointer(resting.slot_of(item + 1)?.start else panic("it's an item"))
     :held(item, over) =>
       :held(item + 1, resting.slot_of(over + 1)?.start else panic("it's an item"))
@@ -149,6 +148,6 @@ test "a lens on small items far along a vast strip gives the plain version's lay
     :position(position) => :position(F64(before) + position)
   })
 
-  lens = Plain { curve, scale: F64(zoom) / 100.0, radius: F64(reach), min_context: 0.25 }
-  expect_rules(base, room.pixels(), foci, lens)
+  (scale, radius) = (F64(zoom) / 100.0, F64(reach))
+  expect_rules(Scene { base, length: room.pixels(), curve, scale, radius }, foci)
 }

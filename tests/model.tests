@@ -3,12 +3,12 @@ import fisheye { Focus, Layout, Lens, Strip, max_extent }
 import ./helpers {
   expect_mappings, expect_pinned, expect_slots_map, expect_tiling, own_slot, plain_item_under,
 }
-import ./scenes { Curve, Items, Length, Percent, Place, Setting, falling, focus_at }
+import ./scenes { Curve, Dials, Items, Length, Place, Scene, falling }
 
 // The package draws the smooth curve and the dome with straight pieces, and the model doesn't.
 const curve_slack = 0.02
 
-pub data Plain { curve: Curve, scale: F64, radius: F64, min_context: F64, centers: List<F64> = [] }
+data Plain { curve: Curve, scale: F64, radius: F64, min_context: F64, centers: List<F64> }
 
 // Straight lines between the heights are the sum of a tent on each one.
 fn joined_height(heights: [F64], d: F64) -> F64 {
@@ -290,27 +290,17 @@ fn expect_close(layout: Layout, exact: [F64], slack: F64) {
   }
 }
 
-// Checks rules 1 to 4, and the sizes, under a lens with the settings in `lens`.
-fn expect_as_plain(base: [Int], length: Int, foci: [Focus], lens: Plain) {
-  expect_mappings(compared_with_plain(base, length, foci, lens, rounding: 0.0), base)
+// Checks rules 1 to 4, and the sizes.
+fn expect_as_plain(scene: Scene, foci: [Focus]) {
+  expect_mappings(compared_with_plain(scene, foci, rounding: 0.0), scene.base)
 }
 
 // Returns the layout, having checked rules 1 to 3 and the sizes. `rounding` is how many more pixels
 // the two may differ by, on a vast strip.
-pub fn compared_with_plain(
-  base: [Int],
-  length: Int,
-  foci: [Focus],
-  lens: Plain,
-  rounding: F64,
-) -> Layout {
-  strip = Strip.new(base, length, detail_sizes: [1, 4, 12])
-  layout = strip.magnify(foci, Lens {
-    scale: lens.scale,
-    radius: lens.radius,
-    falloff: lens.curve.falloff(),
-    min_context: lens.min_context,
-  })
+pub fn compared_with_plain(scene: Scene, foci: [Focus], rounding: F64) -> Layout {
+  Scene { base, length, curve, scale, radius, min_context } = scene
+  strip = scene.strip(detail_sizes: [1, 4, 12])
+  layout = strip.magnify(foci, scene.lens())
 
   plain_foci = simplified(foci, strip.resting)
   centers = plain_foci.map(focus => match focus {
@@ -319,7 +309,7 @@ pub fn compared_with_plain(
     :position(position) => position
   })
 
-  plain = Plain { ..lens, centers }
+  plain = Plain { curve, scale, radius, min_context, centers }
   slack = curve_slack + rounding
   exact = match plain_foci.first_where(focus => focus is :pointer(_) | :held(_, _)) {
     some(:pointer(pixel)) => {
@@ -341,42 +331,53 @@ test "a layout is the plain version's, in whole pixels" (
   length: Length,
   places: List<Place>,
   curve: Curve,
-  zoom: Setting,
-  reach: Setting,
-  context: Percent,
+  dials: Dials,
 ) {
-  base = items.base_sizes()
-  foci = places.map(place => focus_at(place, base, length))
-
-  // The settings are relative to the strip, so that most of them have a visible effect.
-  expect_as_plain(base, length, foci, Plain {
-    curve,
-    scale: F64(zoom) / 10.0 * F64(length) / F64(base.sum()),
-    radius: F64(reach) / 300.0 * F64(base.sum()),
-    min_context: F64(context) / 100.0,
-  })
+  scene = Scene.new(items.base_sizes(), length, dials, curve, whole_reach: 300)
+  expect_as_plain(scene, scene.foci(places))
 }
 
 test "a falloff of my own gives the plain version's layout" {
   curve: Curve = each(:dome, :joined([100, 50]), :joined([80, 80, 0]), :joined([90, 30, 20, 0, 0]))
   foci: List<Focus> = each([:item(30)], [:pointer(100)], [:item(35), :position(280.0), :pointer(9)])
-  plain = Plain { curve, scale: 1.5, radius: each(80.0, 900.0), min_context: 0.25 }
-  expect_as_plain(List.filled(60, 10), 300, foci, plain)
+  scene = Scene {
+    base: List.filled(60, 10),
+    length: 300,
+    curve,
+    scale: 1.5,
+    radius: each(80.0, 900.0),
+  }
+
+  expect_as_plain(scene, foci)
 }
 
 test "many foci, in no order, give the plain version's layout" {
   var foci: List<Focus> = List.filled_by(each(5, 9, 33), at => :item((at * 37 + 50) % 100))
   if each(false, true) { foci.extend([:pointer(250), :position(3.0), :pointer(20)]) }
-  plain = Plain { curve: :linear, scale: 2.0, radius: 25.0, min_context: 0.25 }
-  expect_as_plain(List.filled(100, 10), 600, foci, plain)
+  scene = Scene {
+    base: List.filled(100, 10),
+    length: 600,
+    curve: :linear,
+    scale: 2.0,
+    radius: 25.0,
+  }
+
+  expect_as_plain(scene, foci)
 }
 
 test "narrowed foci within the kept item's lens give the plain version's layout" {
   kept: Focus = each(:pointer(300), :held(140, 200))
   near: List<Focus> = [:item(142), :item(147), :position(1503.0), :item(152), :item(156)]
   far: List<Focus> = List.filled_by(each(0, 4, 20), at => :item(at * 61 % 300))
-  plain = Plain { curve: each(:linear, :dome), scale: 3.0, radius: 120.0, min_context: 0.25 }
-  expect_as_plain(List.filled(300, 10), 600, [kept] + near + far, plain)
+  scene = Scene {
+    base: List.filled(300, 10),
+    length: 600,
+    curve: each(:linear, :dome),
+    scale: 3.0,
+    radius: 120.0,
+  }
+
+  expect_as_plain(scene, [kept] + near + far)
 }
 
 test "extreme lenses and strips still keep the rules" {

@@ -1,6 +1,6 @@
 import fisheye { FocusOutside, Lens, PixelOutside, Strip, Tracker }
 import ./helpers { counts, expect_extent, own_slot }
-import ./scenes { Items, Length, Percent }
+import ./scenes { Items, Length, Percent, index_at }
 import ./tables { expect_layout_of, expect_readable, moved_to, reading_lens, table_tracker }
 
 test "a tracker starts with only its other foci, and leaving brings them back" {
@@ -80,7 +80,7 @@ test "from any pixel, steps of one reach every item in order, and draw it alone"
 ) {
   base = items.base_sizes()
   var tracker = Tracker.new(Strip.new(base, length), reading_lens())
-  tracker.move_to((length - 1) * along / 100)
+  tracker.move_to(index_at(along, length))
   for item in reverse 0..(try tracker.current()) {
     tracker.step(-1)
     expect tracker.current() == item

@@ -1,7 +1,7 @@
 // A tracker whose lens magnifies nothing.
 import fisheye { Layout, Lens, Strip, Tracker }
 import ./helpers { expect_extent, own_slot }
-import ./scenes { BaseSize, Items, Length, Percent, Place, Setting, focus_at }
+import ./scenes { BaseSize, Items, Length, Percent, Place, Setting, foci_at, index_at }
 import ./tables { reading_lens }
 
 // No item is more than three pixels from where it rests, or larger than rounding could make it.
@@ -96,13 +96,12 @@ test "under a lens that magnifies nothing, items stay near rest through any even
   for event in events {
     for _ in 0..if event is :sweep(_, moves) { Int(moves) } else { 1 } {
       match event {
-        :jump(percent) => pixel = (length - 1) * percent / 100
+        :jump(percent) => pixel = index_at(percent, length)
         :sweep(stride, _) => pixel = (pixel + stride).clamp(0, length - 1)
         :step(by) => tracker.step(by)
         :lock => tracker.lock()
         :unlock => tracker.unlock()
-        :replace(places) =>
-          tracker.replace_others(places.map(place => focus_at(place, base, length)))
+        :replace(places) => tracker.replace_others(foci_at(places, base, length))
       }
 
       if event is :jump(_) | :sweep(_, _) { tracker.move_to(pixel) }
