@@ -5,7 +5,7 @@
 
 pub module
 
-part kept, pointer, held, tracker, proofs/bundles
+part kept, pointer, held, tracker, unmagnified, proofs/bundles
 
 must not panic
 
@@ -155,6 +155,8 @@ fn Strip.lay_out(self, hold: Hold?, take other_centers: List<F64>, lens: Lens) -
   claim if hold is some(Hold { pin, may_give_way }) { @honors(result, pin, may_give_way) }
 
   kept = hold.map(each => @kept_focus(each))
+  if not @is_magnified_by(lens) { return @lay_out_unmagnified(kept) }
+
   var centers = other_centers
   if kept is some(focus) { centers.push(focus.center) }
   centers.sort()
@@ -164,7 +166,7 @@ fn Strip.lay_out(self, hold: Hold?, take other_centers: List<F64>, lens: Lens) -
   }
 
   whole = @unpinned_warp(centers, lens)
-  if whole.is_even() { return @resting }
+  if whole.is_even() { return @resting }  // Nothing has any interest, as when there are no foci.
 
   even = @even()
   layout.pack(@edges, @resting.length, @detail_sizes, none, (from, to) => {

@@ -37,47 +37,47 @@ fn Strip.kept_focus(self, hold: Hold) -> KeptFocus {
   KeptFocus { hold, is_pointer, center }
 }
 
+// The kept item's place is settled first, and each side is then magnified in the pixels it's left.
 fn Strip.magnify_pinned(self, kept: KeptFocus, centers: [F64], lens: Lens) -> Layout {
   proved require @can_keep(kept.hold.pin)
   proved require if kept.is_pointer { @item_under(kept.hold.pin.pixel) == kept.hold.pin.item }
   proved require warp.never_falls(centers)
 
-  Hold { pin, may_give_way } = kept.hold
-  slot = @resting.slot_of(pin.item) else never
-  can_rest = not slot.is_bundle() and (may_give_way or slot.has_pixel(pin.pixel))
-  if can_rest and not warp.magnifies(lens, @even().scale) { return @resting }
-
   anchor = if kept.is_pointer {
-    @pointer_anchor(pin, kept.center, centers, lens)
+    @pointer_anchor(kept.hold.pin, kept.center, centers, lens)
   } else {
     @held_anchor(kept.hold, kept.center, centers, lens)
   }
 
-  @magnify_around(anchor, kept.center, centers, lens)
+  Anchor { pin, edges } = anchor
+  scale = @even().scale
+  (before, after) = @sides_of(pin.item)
+  warp_before = Warp.new(before, Shifts { end: edges.start }, scale, centers, lens, kept.center)
+  warp_after = Warp.new(after, Shifts { start: edges.end }, scale, centers, lens, kept.center)
+  @pack_around(pin, position => warp_before.shift(position), position => warp_after.shift(position))
 }
 
-// The kept item's place is settled first, and each side is then magnified in the pixels it's left.
-fn Strip.magnify_around(self, anchor: Anchor, center: F64, centers: [F64], lens: Lens) -> Layout {
-  require @edges.size >= 2, anchor.pin.fits(@edges.size - 1, @resting.length)
-  proved require warp.never_falls(centers)
+// The two functions say how many pixels an original position moves, on each side of the kept item.
+fn Strip.pack_around(
+  self,
+  pin: Pin,
+  shift_before: pure fn(F64) -> F64,
+  shift_after: pure fn(F64) -> F64,
+) -> Layout {
+  require @edges.size >= 2, pin.fits(@edges.size - 1, @resting.length)
 
-  Anchor { pin, edges } = anchor
   pixel: Size = pin.pixel
   next_pixel: Size = pixel + 1
-  even = @even()
-  (before, after) = @sides_of(pin.item)
-  warp_before = Warp.new(before, Shifts { end: edges.start }, even.scale, centers, lens, center)
-  warp_after = Warp.new(after, Shifts { start: edges.end }, even.scale, centers, lens, center)
-
+  (even, item_start) = (@even(), @edges[pin.item])
   layout.pack(@edges, @resting.length, @detail_sizes, pin, (from, to) => {
     midpoint.warped(from, to, edge => {
-      (place, position) = (even.at(edge), F64(edge))
+      place = even.at(edge)
 
-      // The pinned item takes all of its pixel, so its neighbors are judged by what's left.
-      if position <= before.end {
-        place.moved(min(warp_before.shift(position), place.distance_to(pixel)))
+      // The kept item takes all of its pixel, so its neighbors are judged by what's left.
+      if edge <= item_start {
+        place.moved(min(shift_before(F64(edge)), place.distance_to(pixel)))
       } else {
-        place.moved(max(warp_after.shift(position), place.distance_to(next_pixel)))
+        place.moved(max(shift_after(F64(edge)), place.distance_to(next_pixel)))
       }
     })
   })

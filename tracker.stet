@@ -9,9 +9,6 @@ PixelOutside is Shown {
   fn text(self) -> Text { "pixel {@pixel} is outside the strip" }
 }
 
-// How many pixels an item may be from where it rests, under a lens that magnifies nothing.
-const max_slide = 3
-
 // Give it each event, and then draw its layout.
 pub type Tracker {
   strip: Strip,
@@ -82,29 +79,12 @@ pub fn Tracker.move_to(edit self, pixel: Int) fails PixelOutside {
 }
 
 // Returns the item that a locked move picks from what's drawn, or none outside the strip.
-//
-// Holding an item pushes the rest of its bundle a pixel on, where the next move may split it again.
-// Under a lens that magnifies nothing, that ends by picking the one that rests nearest the pointer.
 fn Tracker.locked_pick(self, pixel: Int) -> Int? {
   claim (result is not none) == (0 <= pixel < @layout.length)
   claim if result is some(item) { draws_at(@layout, item, pixel) }
 
   item = try layout.item_under(@layout, pixel)
-  slot = try @layout.slot_at(pixel)
-  if warp.magnifies(@lens, @strip.even().scale) or not slot.is_bundle() { return item }
-
-  held = @layout_with(Hold { pin: Pin { item, pixel }, may_give_way: false })
-  if held.slots.all(each => @strip.is_near_rest(each)) { return item }
-  (try @strip.item_under(pixel)).clamp(slot.first, slot.first + slot.count - 1)
-}
-
-// Whether both edges of a slot are near those that its items have at rest.
-fn Strip.is_near_rest(self, slot: Slot) -> Bool {
-  [slot.first, slot.first + slot.count - 1].all(item => {
-    @resting.slot_of(item) is some(rests)
-      and (slot.start - rests.start).abs() <= max_slide
-      and (slot.start + slot.size - rests.start - rests.size).abs() <= max_slide
-  })
+  if @strip.is_magnified_by(@lens) { item } else { @pick_near_rest(Pin { item, pixel }) }
 }
 
 // Whether a locked move onto an item has to bring the lens to it.

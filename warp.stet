@@ -150,36 +150,18 @@ fn nearest_index(sorted: [F64], position: F64) -> Int {
 }
 
 // Spreads a span of original positions over some pixels.
-pub type Warp {
-  original: Span,
-  ends: Shifts,
-  bulge: Bulge?,
-  leeway: F64? = none,  // How far the positions between its ends may move.
-}
+pub type Warp { original: Span, ends: Shifts, bulge: Bulge? }
 
 // The pixels that are shared out by interest.
 type Bulge { pixels: F64, interest: Interest, at_start: F64, total: F64 }
 
-fn Warp.even(original: Span, ends: Shifts) -> Warp { Warp { original, ends, bulge: none } }
+pub fn Warp.even(original: Span, ends: Shifts) -> Warp { Warp { original, ends, bulge: none } }
 
-// Under a lens that magnifies nothing, only a locked move shifts an end. If that squeezes the span,
-// it stays at rest, and the pin pushes aside just what's in the way. Otherwise each move would
-// shift what the next one lands on. A stretch goes no further than rounding, as one item may get it
-// all.
-fn Warp.still(original: Span, ends: Shifts) -> Warp {
-  Warp { original, ends, bulge: none, leeway: if ends.gained() > 0.0 { 2.0 } else { 0.0 } }
-}
-
-// Whether it magnifies nothing.
+// Whether it shares no pixels by interest.
 pub fn Warp.is_even(self) -> Bool { @bulge is none }
-
-pub fn magnifies(lens: Lens, resting_scale: F64) -> Bool {
-  lens.scale > resting_scale and lens.min_context < 1.0
-}
 
 // Returns how many of the pixels that a span has at rest a lens may take from its items.
 pub fn spare_pixels(original: Span, resting_scale: F64, lens: Lens) -> F64 {
-  if not magnifies(lens, resting_scale) { return 0.0 }
   original.size() * resting_scale * (1.0 - lens.min_context)
 }
 
@@ -199,9 +181,6 @@ pub fn Warp.new(
   kept_focus: F64? = none,
 ) -> Warp {
   proved require never_falls(foci)
-  claim if not magnifies(lens, resting_scale) { result.is_even() }
-
-  if not magnifies(lens, resting_scale) { return Warp.still(original, ends) }
 
   gained = ends.gained()
   even_scale = resting_scale + gained / original.size()
@@ -251,10 +230,6 @@ fn kept_lens(span: Span, focus: F64, lens: Lens, share: F64) -> Kept {
 pub fn Warp.shift(self, position: F64) -> F64 {
   along = @original.fraction_at(position)
   evenly = @ends.start + @ends.gained() * along
-  if @leeway is some(leeway) and @original.start < position < @original.end {
-    return min(evenly.abs(), leeway).copysign(evenly)
-  }
-
   bulge = @bulge else return evenly
   by_interest = (bulge.interest.up_to(position) - bulge.at_start) / bulge.total
   evenly + bulge.pixels * (by_interest - along)
