@@ -12,7 +12,7 @@ must not panic
 import ./extent
 import ./falloff
 import ./layout { Pin }
-import ./midpoint { Even }
+import ./midpoint { ExactRest }
 import ./warp { Shifts, Span, Warp }
 
 pub type Falloff = falloff.Falloff
@@ -97,14 +97,14 @@ pub fn Strip.new(base_sizes: [Int], length: Int, detail_sizes: [Int] = []) -> St
   if not (1 <= length <= max_extent) { fail :bad_length }
 
   edges = edges_of(base_sizes)
-  even = Even.new(edges[base_sizes.size], length)
-  resting = layout.pack(edges, length, detail_sizes, none, (from, to) => even.between(from, to))
+  rest = ExactRest.new(edges[base_sizes.size], length)
+  resting = layout.pack(edges, length, detail_sizes, none, (from, to) => rest.between(from, to))
   prove every slot in resting.slots {
     every item in slot.first + 1..slot.first + slot.count {
       (base_sizes[item - 1] + base_sizes[item]) * length < 2 * base_sizes.sum()
     }
   } by {
-    sharing_a_pixel_means_small(base_sizes, edges, even, slot.first, slot.first + slot.count - 1)
+    sharing_a_pixel_means_small(base_sizes, edges, rest, slot.first, slot.first + slot.count - 1)
   }
 
   Strip { edges, detail_sizes, resting }
@@ -139,12 +139,12 @@ pub fn Strip.magnify(self, foci: [Focus], lens: Lens) -> Layout fails FocusOutsi
     @honors(result, hold.pin, may_give_way: true)
   }
 
-  // A lens that magnifies nothing changes nothing, unless the pinned item has to leave a bundle.
-  claim if succeeds and @is_unmagnified_by(lens) and not @pins_bundled_item(foci) {
+  // A lens that magnifies nothing changes nothing, unless the kept item has to leave a bundle.
+  claim if succeeds and @is_unmagnified_by(lens) and not @keeps_bundled_item(foci) {
     result.slots == @resting.slots
   }
 
-  other_centers = @centers_of(foci, except: find_pinned(foci))
+  other_centers = @centers_of(foci, except: find_kept(foci))
   @lay_out(@first_hold(foci), other_centers, lens)
 }
 
@@ -162,15 +162,15 @@ fn Strip.lay_out(self, hold: Hold?, take other_centers: List<F64>, lens: Lens) -
   centers.sort()
 
   if kept is some(focus) and @has_room_for(focus.hold.pin.item) {
-    return @magnify_pinned(focus, centers, lens)
+    return @magnify_around(focus, centers, lens)
   }
 
-  whole = @unpinned_warp(centers, lens)
+  whole = @ordinary_warp(centers, lens)
   if whole.is_even() { return @resting }  // Nothing has any interest, as when there are no foci.
 
-  even = @even()
+  rest = @exact_rest()
   layout.pack(@edges, @resting.length, @detail_sizes, none, (from, to) => {
-    midpoint.warped(from, to, position => even.at(position).moved(whole.shift(F64(position))))
+    midpoint.warped(from, to, position => rest.at(position).moved(whole.shift(F64(position))))
   })
 }
 
@@ -188,10 +188,10 @@ fn Strip.centers_of(self, foci: [Focus], except: Int? = none) -> List<F64> fails
   centers
 }
 
-fn Strip.unpinned_warp(self, centers: [F64], lens: Lens) -> Warp {
+fn Strip.ordinary_warp(self, centers: [F64], lens: Lens) -> Warp {
   proved require warp.never_falls(centers)
 
-  Warp.new(span_to(@resting.base_total), Shifts {}, @even().scale, centers, lens)
+  Warp.new(span_to(@resting.base_total), Shifts {}, @exact_rest().scale, centers, lens)
 }
 
 // Returns a focus's center, which is the original position of its lens, or none if it's outside the
@@ -216,7 +216,7 @@ fn Strip.position_in(self, item: Int, fraction: F64) -> F64 {
   F64(@edges[item]) + fraction * F64(@edges[item + 1] - @edges[item])
 }
 
-fn Strip.even(self) -> Even { Even.new(@resting.base_total, @resting.length) }
+fn Strip.exact_rest(self) -> ExactRest { ExactRest.new(@resting.base_total, @resting.length) }
 
 fn span_to(end: Int) -> Span { Span { start: 0.0, end: F64(end) } }
 
@@ -276,7 +276,7 @@ spec fn Strip.is_unmagnified_by(self, lens: Lens) -> Bool {
   lens.scale <= F64(@resting.length) / F64(@resting.base_total) or lens.min_context == 1.0
 }
 
-spec fn Strip.pins_bundled_item(self, foci: [Focus]) -> Bool {
+spec fn Strip.keeps_bundled_item(self, foci: [Focus]) -> Bool {
   @first_hold(foci)?.pin is some(pin)
     and @resting.slot_of(pin.item) is some(slot)
     and slot.is_bundle()

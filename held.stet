@@ -18,7 +18,7 @@ data DriftLimits { least: F64, most: F64 }
 fn Strip.drift_limits(self, item: Int, growth: F64, lens: Lens) -> DriftLimits {
   require 0 <= item < @edges.size - 1
 
-  scale = @even().scale
+  scale = @exact_rest().scale
   (before, after) = @sides_of(item)
   DriftLimits {
     least: max(
@@ -53,7 +53,7 @@ fn Strip.slide(self, hold: Hold, growth: F64, limits: DriftLimits) -> Anchor {
     drift = aim.drift_to_reach(is_past: missed_by > 0)
   }
 
-  Anchor { pin: Pin { item, pixel }, edges: Shifts { start: drift, end: drift + growth } }
+  Anchor { pin: Pin { item, pixel }, shifts: Shifts { start: drift, end: drift + growth } }
 }
 
 // A held item on its way to a pixel.
@@ -66,9 +66,9 @@ data Aim {
 fn Strip.aim(self, item: Int, pixel: Size, growth: F64) -> Aim {
   require 0 <= item < @edges.size - 1
 
-  even = @even()
-  size = F64(@edges[item + 1] - @edges[item]) * even.scale + growth
-  to_pixel = even.at(@edges[item]).distance_to(pixel)
+  rest = @exact_rest()
+  size = F64(@edges[item + 1] - @edges[item]) * rest.scale + growth
+  to_pixel = rest.at(@edges[item]).distance_to(pixel)
   Aim { size, to_pixel, wanted: to_pixel + @along(pixel) * (1.0 - size) }
 }
 

@@ -1,24 +1,27 @@
 // Lays a strip out around its kept item, which is that of the first pointer or held focus.
-// pointer.stet and held.stet say where each kind goes.
+//
+// A Pin is just an item and a pixel. The kept item's pin goes through three steps:
+// - A Hold is what was asked for.
+// - A KeptFocus adds what that means on this strip.
+// - An Anchor is where the item really goes, which pointer.stet or held.stet decides.
 
 part of fisheye
 
-// Where the kept item is asked to be.
+// The pixel may give way in a hold from `magnify` or a tracker's step. It can't in one from a move,
+// locked or not, or from `replace_others`. A pointer's never does, whatever its hold says.
 data Hold { pin: Pin, may_give_way: Bool }
 
-// The kept item's focus.
+// `center` is the original position of the kept item's lens.
 data KeptFocus { hold: Hold, is_pointer: Bool, center: F64 }
 
-// Where the kept item goes, and how far its edges move.
-data Anchor { pin: Pin, edges: Shifts }
+// The pin after any giving way, and how far the item's two edges move.
+data Anchor { pin: Pin, shifts: Shifts }
 
-fn find_pinned(foci: [Focus]) -> Int? {
-  foci.find_where(focus => focus is :pointer(_) | :held(_, _))
-}
+fn find_kept(foci: [Focus]) -> Int? { foci.find_where(focus => focus is :pointer(_) | :held(_, _)) }
 
 // Returns what the first pointer or held focus asks for. A pointer holds the item that it picks.
 fn Strip.first_hold(self, foci: [Focus]) -> Hold? {
-  pin = match foci[try find_pinned(foci)] {
+  pin = match foci[try find_kept(foci)] {
     :pointer(pixel) => Pin { item: try @item_under(pixel), pixel }
     :held(item, pixel) => Pin { item, pixel }
     :item(_) | :position(_) => return none
@@ -38,7 +41,7 @@ fn Strip.kept_focus(self, hold: Hold) -> KeptFocus {
 }
 
 // The kept item's place is settled first, and each side is then magnified in the pixels it's left.
-fn Strip.magnify_pinned(self, kept: KeptFocus, centers: [F64], lens: Lens) -> Layout {
+fn Strip.magnify_around(self, kept: KeptFocus, centers: [F64], lens: Lens) -> Layout {
   proved require @can_keep(kept.hold.pin)
   proved require if kept.is_pointer { @item_under(kept.hold.pin.pixel) == kept.hold.pin.item }
   proved require warp.never_falls(centers)
@@ -49,11 +52,11 @@ fn Strip.magnify_pinned(self, kept: KeptFocus, centers: [F64], lens: Lens) -> La
     @held_anchor(kept.hold, kept.center, centers, lens)
   }
 
-  Anchor { pin, edges } = anchor
-  scale = @even().scale
+  Anchor { pin, shifts } = anchor
+  scale = @exact_rest().scale
   (before, after) = @sides_of(pin.item)
-  warp_before = Warp.new(before, Shifts { end: edges.start }, scale, centers, lens, kept.center)
-  warp_after = Warp.new(after, Shifts { start: edges.end }, scale, centers, lens, kept.center)
+  warp_before = Warp.new(before, Shifts { end: shifts.start }, scale, centers, lens, kept.center)
+  warp_after = Warp.new(after, Shifts { start: shifts.end }, scale, centers, lens, kept.center)
   @pack_around(pin, position => warp_before.shift(position), position => warp_after.shift(position))
 }
 
@@ -68,10 +71,10 @@ fn Strip.pack_around(
 
   pixel: Size = pin.pixel
   next_pixel: Size = pixel + 1
-  (even, item_start) = (@even(), @edges[pin.item])
+  (rest, item_start) = (@exact_rest(), @edges[pin.item])
   layout.pack(@edges, @resting.length, @detail_sizes, pin, (from, to) => {
     midpoint.warped(from, to, edge => {
-      place = even.at(edge)
+      place = rest.at(edge)
 
       // The kept item takes all of its pixel, so its neighbors are judged by what's left.
       if edge <= item_start {
@@ -103,8 +106,8 @@ fn Strip.ordinary_growth(self, item: Int, center: F64, centers: [F64], lens: Len
 
   (before, after) = @sides_of(item)
   own = [center]
-  alone = @unpinned_warp(own, lens)
-  among = @unpinned_warp(centers, lens)
+  alone = @ordinary_warp(own, lens)
+  among = @ordinary_warp(centers, lens)
   max(
     alone.shift(after.start) - alone.shift(before.end),
     among.shift(after.start) - among.shift(before.end),

@@ -108,7 +108,7 @@ pub fn Layout.to_original(self, magnified: F64) -> F64? {
   stretched(magnified, slot.drawn(), slot.original())
 }
 
-// An item that has to be drawn alone, over a given pixel.
+// An item and a pixel. `pack` draws the kept item alone, over its pin's pixel.
 pub data Pin { item: Int, pixel: Int }
 
 // Whether a pin is on the strip, and leaves a pixel on each side that has other items.
@@ -135,9 +135,9 @@ pub fn pack(
 ) -> Layout {
   require edges.size >= 2, 1 <= length <= max_extent
   proved require are_edges(edges)
-  require if pin is some(pinned) { pinned.fits(edges.size - 1, length) }
+  require if pin is some(kept) { kept.fits(edges.size - 1, length) }
   claim result.length == length and result.item_count == edges.size - 1
-  claim if pin is some(pinned) { keeps_pin(result.slots, pinned.item, pinned.pixel) }
+  claim if pin is some(kept) { keeps_pin(result.slots, kept.item, kept.pixel) }
   claim has_details(result.slots, detail_sizes)
   claim follows_edges(result.slots, edges) and result.base_total == edges[edges.size - 1]
 
@@ -160,10 +160,10 @@ pub fn pack(
 
     // The slots so far cover the original positions up to the next item.
     invariant follows_edges(slots, edges) and tiles_original(slots, edges[first])
-    invariant if pin is some(pinned) {
-      keeps_pin(slots, pinned.item, pinned.pixel)
-        and (first <= pinned.item) == (start <= pinned.pixel)
-        and (first == item_count or is_on_its_side(pinned, first, home))
+    invariant if pin is some(kept) {
+      keeps_pin(slots, kept.item, kept.pixel)
+        and (first <= kept.item) == (start <= kept.pixel)
+        and (first == item_count or is_on_its_side(kept, first, home))
     }
 
     invariant first == item_count or home == home_of(first, edges, length, pin, midpoint)
@@ -209,7 +209,7 @@ fn detail_level(count: Int, size: Int, detail_sizes: [Int]) -> Int {
   if count > 1 { 0 } else { detail_sizes.count(needed => needed <= size) }
 }
 
-// A pinned item's home is its pin's pixel, and the other items keep to their own side of it.
+// The kept item's home is its pin's pixel, and the other items keep to their own side of it.
 fn home_of(
   item: Int,
   edges: [Size],
@@ -218,16 +218,16 @@ fn home_of(
   midpoint: pure fn(Size, Size) -> Size,
 ) -> Int {
   require 0 <= item < edges.size - 1, length >= 1
-  require if pin is some(pinned) { pinned.fits(edges.size - 1, length) }
+  require if pin is some(kept) { kept.fits(edges.size - 1, length) }
   claim 0 <= result < length
-  claim if pin is some(pinned) { is_on_its_side(pinned, item, result) }
+  claim if pin is some(kept) { is_on_its_side(kept, item, result) }
 
   center = midpoint(edges[item], edges[item + 1]) / 2
   match pin {
     none => center.clamp(0, length - 1)
-    some(pinned) if item < pinned.item => center.clamp(0, pinned.pixel - 1)
-    some(pinned) if item > pinned.item => center.clamp(pinned.pixel + 1, length - 1)
-    some(pinned) => pinned.pixel
+    some(kept) if item < kept.item => center.clamp(0, kept.pixel - 1)
+    some(kept) if item > kept.item => center.clamp(kept.pixel + 1, length - 1)
+    some(kept) => kept.pixel
   }
 }
 

@@ -3,23 +3,23 @@
 
 const max_half_pixels = 1 << 56  // The largest Size.
 
-// A strip at rest. It's worked out in whole numbers, since on a long strip an F64's rounding would
-// bundle items that have a pixel each.
-pub type Even {
+// Where positions rest if pixels can be split. It's worked out in whole numbers, since on a long
+// strip an F64's rounding would bundle items that have a pixel each.
+pub type ExactRest {
   pub readonly total: Size,
   pub readonly length: Size,
   pub readonly scale: F64,  // Pixels for each unit of base size.
   per_total: F64,           // 1 / total, which saves `at` a division.
 } where total >= 1 and length <= max_half_pixels / 2
 
-pub fn Even.new(total: Size, length: Size) -> Even {
+pub fn ExactRest.new(total: Size, length: Size) -> ExactRest {
   require total >= 1, length <= max_half_pixels / 2
 
-  Even { total, length, scale: F64(length) / F64(total), per_total: 1.0 / F64(total) }
+  ExactRest { total, length, scale: F64(length) / F64(total), per_total: 1.0 / F64(total) }
 }
 
 // A position past the end counts as the end, since `pack`'s proof needs an answer for any two.
-pub fn Even.between(self, from: Size, to: Size) -> Size {
+pub fn ExactRest.between(self, from: Size, to: Size) -> Size {
   @length.mul_div(min(from + to, 2 * @total), @total, :floor) else never
 }
 
@@ -30,7 +30,7 @@ pub data Place { pixel: Size, offset: F64 }
 pub fn Place.moved(self, by: F64) -> Place { Place { ..self, offset: @offset + by } }
 pub fn Place.distance_to(self, pixel: Size) -> F64 { F64(pixel - @pixel) - @offset }
 
-pub fn Even.at(self, position: Size) -> Place {
+pub fn ExactRest.at(self, position: Size) -> Place {
   pixel = (F64(position) * @scale).to_int_clamped(0, @length)
 
   // The products may wrap, but they differ by only a few times the total, so this is exact.

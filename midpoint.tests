@@ -5,7 +5,7 @@ test "a resting place keeps its fraction of a pixel, however long the strip" {
     position = total * step / 97
     exact = i128(position) * i128(length)
     fraction = F64(Int(exact % i128(total))) / F64(total)
-    place = Even.new(total, length).at(position)
+    place = ExactRest.new(total, length).at(position)
     expect (place.distance_to(Int(exact / i128(total))) + fraction).abs() < 1e-14
   }
 }

@@ -28,33 +28,33 @@ fn Strip.pointer_anchor(self, pin: Pin, center: F64, centers: [F64], lens: Lens)
   require 0 <= pin.item < @edges.size - 1, 0 <= pin.pixel < @resting.length
   proved require warp.never_falls(centers)
 
-  alone = @pointed_edges(pin, center, [center], lens)
-  among = @pointed_edges(pin, center, centers, lens)
-  edges = Shifts { start: min(alone.start, among.start), end: max(alone.end, among.end) }
+  alone = @pointed_shifts(pin, center, [center], lens)
+  among = @pointed_shifts(pin, center, centers, lens)
+  shifts = Shifts { start: min(alone.start, among.start), end: max(alone.end, among.end) }
   growth = @ordinary_growth(pin.item, center, centers, lens)
-  Anchor { pin, edges: @grown(pin.item, edges, growth, lens) }
+  Anchor { pin, shifts: @grown(pin.item, shifts, growth, lens) }
 }
 
 // Moves an item's edges out until it has gained `growth` pixels. Each side gives the same fraction
 // of what it can still spare.
-fn Strip.grown(self, item: Int, edges: Shifts, growth: F64, lens: Lens) -> Shifts {
+fn Strip.grown(self, item: Int, shifts: Shifts, growth: F64, lens: Lens) -> Shifts {
   require 0 <= item < @edges.size - 1
 
   (before, after) = @sides_of(item)
-  spare_before = warp.spare_pixels(before, @even().scale, lens) + edges.start
-  spare_after = warp.spare_pixels(after, @even().scale, lens) - edges.end
-  (missing, spare) = (growth - edges.gained(), spare_before + spare_after)
-  if not (missing > 0.0 and spare > 0.0) { return edges }
+  spare_before = warp.spare_pixels(before, @exact_rest().scale, lens) + shifts.start
+  spare_after = warp.spare_pixels(after, @exact_rest().scale, lens) - shifts.end
+  (missing, spare) = (growth - shifts.gained(), spare_before + spare_after)
+  if not (missing > 0.0 and spare > 0.0) { return shifts }
 
   Shifts {
-    start: edges.start - missing * (spare_before / spare),
-    end: edges.end + missing * (spare_after / spare),
+    start: shifts.start - missing * (spare_before / spare),
+    end: shifts.end + missing * (spare_after / spare),
   }
 }
 
 // Returns how far the edges of a pointer's item move, if the point under the pointer doesn't, and
 // each side of that point is magnified in its own pixels.
-fn Strip.pointed_edges(self, pin: Pin, center: F64, centers: [F64], lens: Lens) -> Shifts {
+fn Strip.pointed_shifts(self, pin: Pin, center: F64, centers: [F64], lens: Lens) -> Shifts {
   require 0 <= pin.item < @edges.size - 1, 0 <= pin.pixel < @resting.length
   proved require warp.never_falls(centers)
 
@@ -63,18 +63,18 @@ fn Strip.pointed_edges(self, pin: Pin, center: F64, centers: [F64], lens: Lens) 
   // The pointer is anchored to its slot as drawn, which is this far from its exact resting place.
   // The difference fades out toward each end. That squeezes one side, so it only goes as far as
   // that side can spare, and the pin does the rest.
-  even = @even()
+  rest = @exact_rest()
   whole = center.to_int_clamped(0, max_extent)
-  at_rest = even.at(whole).moved((center - F64(whole)) * even.scale)
+  at_rest = rest.at(whole).moved((center - F64(whole)) * rest.scale)
   wanted = at_rest.distance_to(pin.pixel) + @along(pin.pixel)
   drift = if wanted < 0.0 {
-    max(wanted, -warp.spare_pixels(before, even.scale, lens))
+    max(wanted, -warp.spare_pixels(before, rest.scale, lens))
   } else {
-    min(wanted, warp.spare_pixels(after, even.scale, lens))
+    min(wanted, warp.spare_pixels(after, rest.scale, lens))
   }
 
-  warp_before = Warp.new(before, Shifts { end: drift }, even.scale, centers, lens)
-  warp_after = Warp.new(after, Shifts { start: drift }, even.scale, centers, lens)
+  warp_before = Warp.new(before, Shifts { end: drift }, rest.scale, centers, lens)
+  warp_after = Warp.new(after, Shifts { start: drift }, rest.scale, centers, lens)
   Shifts {
     start: warp_before.shift(F64(@edges[pin.item])),
     end: warp_after.shift(F64(@edges[pin.item + 1])),

@@ -20,7 +20,7 @@ const max_stretch = 2
 const max_slide = max_stretch + 1
 
 fn Strip.is_magnified_by(self, lens: Lens) -> Bool {
-  lens.scale > @even().scale and lens.min_context < 1.0
+  lens.scale > @exact_rest().scale and lens.min_context < 1.0
 }
 
 fn Strip.lay_out_unmagnified(self, kept: KeptFocus?) -> Layout {
@@ -30,8 +30,8 @@ fn Strip.lay_out_unmagnified(self, kept: KeptFocus?) -> Layout {
   if not @has_room_for(hold.pin.item) or @is_met_at_rest(hold) { return @resting }
 
   // The item doesn't grow, and neither side has a pixel to spare.
-  Anchor { pin, edges } = if is_pointer {
-    Anchor { pin: hold.pin, edges: Shifts {} }
+  Anchor { pin, shifts } = if is_pointer {
+    Anchor { pin: hold.pin, shifts: Shifts {} }
   } else {
     @slide(hold, growth: 0.0, limits: DriftLimits { least: 0.0, most: 0.0 })
   }
@@ -39,8 +39,8 @@ fn Strip.lay_out_unmagnified(self, kept: KeptFocus?) -> Layout {
   (before, after) = @sides_of(pin.item)
   @pack_around(
     pin,
-    position => unmagnified_shift(before, Shifts { end: edges.start }, position),
-    position => unmagnified_shift(after, Shifts { start: edges.end }, position),
+    position => unmagnified_shift(before, Shifts { end: shifts.start }, position),
+    position => unmagnified_shift(after, Shifts { start: shifts.end }, position),
   )
 }
 

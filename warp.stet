@@ -43,9 +43,9 @@ pub data Shifts { start: F64 = 0.0, end: F64 = 0.0 }
 pub fn Shifts.gained(self) -> F64 { @end - @start }
 
 // The kept item's focus, and the radius below which the other foci can't narrow its lens.
-data Kept { focus: F64, radius: F64 }
+data KeptLens { focus: F64, radius: F64 }
 
-fn Kept.reaches(self, from: F64, to: F64) -> Bool {
+fn KeptLens.reaches(self, from: F64, to: F64) -> Bool {
   from - @focus < @radius and @focus - to < @radius
 }
 
@@ -54,11 +54,11 @@ type Interest {
   foci: [F64],
   falloff: read Falloff,
   radius: F64,
-  kept: Kept?,
+  kept: KeptLens?,
   totals: List<F64>,  // The interest from the first focus up to each one.
 } where foci.size >= 1 and totals.size == foci.size
 
-fn Interest.new(foci: [F64], falloff: Falloff, radius: F64, kept: Kept?) -> Interest {
+fn Interest.new(foci: [F64], falloff: Falloff, radius: F64, kept: KeptLens?) -> Interest {
   require foci.size >= 1
 
   var interest = Interest { foci, falloff, radius, kept, totals: List.filled(foci.size, 0.0) }
@@ -219,11 +219,11 @@ fn foci_near(span: Span, foci: [F64]) -> [F64] {
 }
 
 // Returns the kept item's lens, narrowed if it takes in more of a span than its share.
-fn kept_lens(span: Span, focus: F64, lens: Lens, share: F64) -> Kept {
+fn kept_lens(span: Span, focus: F64, lens: Lens, share: F64) -> KeptLens {
   own = [focus]
   var alone = Interest.new(own, lens.falloff, lens.radius, none)
   alone.narrow(span, share)
-  Kept { focus, radius: alone.radius }
+  KeptLens { focus, radius: alone.radius }
 }
 
 // Returns how many pixels a position in the warp's span moves from its exact resting place.

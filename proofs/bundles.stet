@@ -7,25 +7,25 @@ part of fisheye
 proof fn sharing_a_pixel_means_small(
   base_sizes: [Int],
   edges: [Size],
-  even: midpoint.Even,
+  rest: midpoint.ExactRest,
   first: Int,
   last: Int,
 ) {
   require are_running_totals(edges, base_sizes), layout.are_edges(edges)
-  require even.total == base_sizes.sum(), 0 <= first <= last < base_sizes.size, even.length >= 1
-  require min(even.between(edges[last], edges[last + 1]) / 2, even.length - 1)
-    <= even.between(edges[first], edges[first + 1]) / 2
+  require rest.total == base_sizes.sum(), 0 <= first <= last < base_sizes.size, rest.length >= 1
+  require min(rest.between(edges[last], edges[last + 1]) / 2, rest.length - 1)
+    <= rest.between(edges[first], edges[first + 1]) / 2
   claim every item in first + 1..last + 1 {
-    (base_sizes[item - 1] + base_sizes[item]) * even.length < 2 * even.total
+    (base_sizes[item - 1] + base_sizes[item]) * rest.length < 2 * rest.total
   }
 
   low = edges[first] + edges[first + 1]
   high = edges[last] + edges[last + 1]
-  prove low <= high < 2 * even.total
-  low_halves = even.between(edges[first], edges[first + 1])
-  high_halves = even.between(edges[last], edges[last + 1])
-  prove low_halves * even.total <= even.length * low
-  prove high_halves * even.total <= even.length * high < (high_halves + 1) * even.total
+  prove low <= high < 2 * rest.total
+  low_halves = rest.between(edges[first], edges[first + 1])
+  high_halves = rest.between(edges[last], edges[last + 1])
+  prove low_halves * rest.total <= rest.length * low
+  prove high_halves * rest.total <= rest.length * high < (high_halves + 1) * rest.total
   prove high_halves <= low_halves + 1
   prove every item in first + 1..last + 1 {
     base_sizes[item - 1] + base_sizes[item] <= high - low

@@ -55,9 +55,9 @@ fn expect_no_bundles_at_any_pixel(base: [Int], dials: SnugDials, focus_at: fn(In
 
 // The pointer's item takes a whole pixel from the slots beside it, so those are left out.
 fn expect_distant_bundles_are_needed(layout: Layout, base: [Int], percent: Int, pixel: Int) {
-  pinned = layout.slots.find_where(slot => slot.has_pixel(pixel)) else panic("it's inside")
+  kept = layout.slots.find_where(slot => slot.has_pixel(pixel)) else panic("it's inside")
   for at, slot in layout.slots {
-    if (at - pinned).abs() <= 1 { continue }
+    if (at - kept).abs() <= 1 { continue }
 
     for item in slot.first + 1..slot.first + slot.count {
       expect (base[item - 1] + base[item]) * layout.length * percent < 2 * base.sum() * 100

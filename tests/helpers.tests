@@ -89,7 +89,7 @@ pub fn plain_item_under(resting: Layout, pixel: Int) -> Int {
 
 // Rule 2: the item that's drawn under a pointer at rest is under it, alone, in the magnified
 // layout.
-pub fn expect_pinned(strip: Strip, layout: Layout, pixel: Int) {
+pub fn expect_under_pointer(strip: Strip, layout: Layout, pixel: Int) {
   item = plain_item_under(strip.resting, pixel)
   expect strip.item_under(pixel) == item
   expect strip.resting.slots.any(slot => slot.has_pixel(pixel) and slot.has_item(item))

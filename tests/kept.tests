@@ -168,8 +168,8 @@ test "a pointer's item is never smaller than an ordinary focus at that point mak
     Pointer { item, original, .. } = plain_pointer(strip, base, pixel)
     for others in [List<Focus>(), ordinary] {
       pointed = own_slot(strip.magnify([Focus.pointer(pixel)] + others, lens), item)
-      unpinned = try strip.magnify([Focus.position(original)] + others, lens).slot_of(item)
-      expect pointed.has_pixel(pixel) and pointed.size >= unpinned.size - rounding
+      focused = try strip.magnify([Focus.position(original)] + others, lens).slot_of(item)
+      expect pointed.has_pixel(pixel) and pointed.size >= focused.size - rounding
     }
   }
 }

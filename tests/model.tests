@@ -1,7 +1,8 @@
 // Compares the package with a slow, plain version that integrates the interest item by item.
 import fisheye { Focus, Layout, Lens, Strip, max_extent }
 import ./helpers {
-  expect_mappings, expect_pinned, expect_slots_map, expect_tiling, own_slot, plain_item_under,
+  expect_mappings, expect_slots_map, expect_tiling, expect_under_pointer, own_slot,
+  plain_item_under,
 }
 import ./scenes { Curve, Dials, Items, Length, Place, Scene, falling }
 
@@ -182,10 +183,10 @@ fn Plain.ordinary_size(self, base: [Int], length: Int, item: Int, center: F64) -
 }
 
 // The kept item runs from `start` to `end`, and no other item has any of its pixel.
-data Kept { item: Int, pixel: F64, center: F64, start: F64, end: F64 }
+data KeptItem { item: Int, pixel: F64, center: F64, start: F64, end: F64 }
 
-fn Plain.edges_around(self, base: [Int], length: Int, kept: Kept) -> List<F64> {
-  Kept { item, pixel, center, start, end } = kept
+fn Plain.edges_around(self, base: [Int], length: Int, kept: KeptItem) -> List<F64> {
+  KeptItem { item, pixel, center, start, end } = kept
   (edges, least, total) = (base_edges(base), @least(base, length), F64(base.sum()))
   before = @spread(edges[1..item + 1], 0.0, edges[item], start, least, center)
   after =
@@ -222,7 +223,7 @@ fn Plain.pointer_edges(self, base: [Int], length: Int, pointer: Pointer) -> List
     end += part * (highest - end)
   }
 
-  @edges_around(base, length, Kept { item, pixel, center, start, end })
+  @edges_around(base, length, KeptItem { item, pixel, center, start, end })
 }
 
 // A hold needs a pixel for each side, and either a lens that magnifies or a bundle to leave.
@@ -267,7 +268,7 @@ fn Plain.held_edges(
   expect low <= drawn_last and drawn_first <= high
   pixel = wanted.clamp(max(low, drawn_first), min(high, drawn_last))
 
-  @edges_around(base, layout.length, Kept { item, pixel, center, start, end: start + size })
+  @edges_around(base, layout.length, KeptItem { item, pixel, center, start, end: start + size })
 }
 
 // Replaces the first held focus with a pointer, if it's no different.
@@ -313,7 +314,7 @@ pub fn compared_with_plain(scene: Scene, foci: [Focus], rounding: F64) -> Layout
   slack = curve_slack + rounding
   exact = match plain_foci.first_where(focus => focus is :pointer(_) | :held(_, _)) {
     some(:pointer(pixel)) => {
-      expect_pinned(strip, layout, pixel)
+      expect_under_pointer(strip, layout, pixel)
       plain.pointer_edges(base, length, plain_pointer(strip, base, pixel))
     }
     some(:held(item, pixel)) if plain.moves_held_item(strip.resting, item) =>
@@ -389,7 +390,7 @@ test "extreme lenses and strips still keep the rules" {
     for pixel in [0, length / 2, length - 1] {
       layout = strip.magnify([:pointer(pixel), :item(0)], lens)
       expect_tiling(layout, base.size, length)
-      expect_pinned(strip, layout, pixel)
+      expect_under_pointer(strip, layout, pixel)
       expect_slots_map(layout, base)
       for item in 0..base.size {
         held = strip.magnify([:held(item, pixel), :item(0)], lens)

@@ -1,5 +1,5 @@
 import fisheye { Lens, Strip }
-import ./helpers { counts, expect_pinned, expect_tiling, sizes }
+import ./helpers { counts, expect_tiling, expect_under_pointer, sizes }
 import ./scenes { Items, Length }
 import ./tables { reading_lens, readme_table }
 
@@ -21,14 +21,14 @@ test "the item under the pointer stays under it, at every pixel" (items: Items, 
   for pixel in 0..length {
     layout = strip.magnify([:pointer(pixel)], Lens { scale: 3.0, radius: 60.0 })
     expect_tiling(layout, base.size, length)
-    expect_pinned(strip, layout, pixel)
+    expect_under_pointer(strip, layout, pixel)
   }
 }
 
 test "the first pointer keeps its item whatever other foci there are" {
   strip = Strip.new(List.filled(5000, 20), 200)
   lens = Lens { scale: 1.0, radius: 60.0 }
-  expect_pinned(strip, strip.magnify([:item(9), :pointer(120), :pointer(30)], lens), 120)
+  expect_under_pointer(strip, strip.magnify([:item(9), :pointer(120), :pointer(30)], lens), 120)
 }
 
 test "the row under the pointer is readable all the way down a long table" {
