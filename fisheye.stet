@@ -12,15 +12,17 @@ must not panic
 import ./extent
 import ./falloff
 import ./layout { Pin }
+import ./lens
 import ./midpoint { ExactRest }
-import ./warp { Shifts, Span, Warp }
+import ./span { Span }
+import ./warp { Shifts, Warp }
 
 pub type Falloff = falloff.Falloff
 pub type FalloffError = falloff.FalloffError
-pub type Fraction = warp.Fraction
+pub type Fraction = lens.Fraction
 pub type Layout = layout.Layout
-pub type Lens = warp.Lens
-pub type Positive = warp.Positive
+pub type Lens = lens.Lens
+pub type Positive = lens.Positive
 pub type Slot = layout.Slot
 
 // The largest length, and the largest total of the base sizes, which is 2^53.
