@@ -15,7 +15,7 @@ import ./layout { Pin }
 import ./lens
 import ./midpoint { ExactRest }
 import ./span { Span }
-import ./warp { Shifts, Warp }
+import ./warp { Magnifier, Shifts, Warp }
 
 pub type Falloff = falloff.Falloff
 pub type FalloffError = falloff.FalloffError
@@ -159,15 +159,12 @@ fn Strip.lay_out(self, hold: Hold?, take other_centers: List<F64>, lens: Lens) -
   kept = hold.map(each => @kept_focus(each))
   if not @is_magnified_by(lens) { return @lay_out_unmagnified(kept) }
 
-  var centers = other_centers
-  if kept is some(focus) { centers.push(focus.center) }
-  centers.sort()
-
+  magnifier = Magnifier.new(lens, @exact_rest().scale, kept?.center, other_centers)
   if kept is some(focus) and @has_room_for(focus.hold.pin.item) {
-    return @magnify_around(focus, centers, lens)
+    return @magnify_around(focus, magnifier)
   }
 
-  whole = @ordinary_warp(centers, lens)
+  whole = @ordinary_warp(magnifier)
   if whole.is_even() { return @resting }  // Nothing has any interest, as when there are no foci.
 
   rest = @exact_rest()
@@ -190,10 +187,9 @@ fn Strip.centers_of(self, foci: [Focus], except: Int? = none) -> List<F64> fails
   centers
 }
 
-fn Strip.ordinary_warp(self, centers: [F64], lens: Lens) -> Warp {
-  proved require warp.never_falls(centers)
-
-  Warp.new(span_to(@resting.base_total), Shifts {}, @exact_rest().scale, centers, lens)
+// Magnifies the whole strip, with no focus staying put.
+fn Strip.ordinary_warp(self, magnifier: Magnifier) -> Warp {
+  magnifier.warp(span_to(@resting.base_total), Shifts {})
 }
 
 // Returns a focus's center, which is the original position of its lens, or none if it's outside the

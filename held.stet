@@ -3,32 +3,24 @@
 
 part of fisheye
 
-fn Strip.held_anchor(self, hold: Hold, center: F64, centers: [F64], lens: Lens) -> Anchor {
+fn Strip.held_anchor(self, hold: Hold, magnifier: Magnifier) -> Anchor {
   proved require @can_keep(hold.pin)
-  proved require warp.never_falls(centers)
 
-  growth = @ordinary_growth(hold.pin.item, center, centers, lens)
-  @slide(hold, growth, @drift_limits(hold.pin.item, growth, lens))
+  growth = @ordinary_growth(hold.pin.item, magnifier)
+  @slide(hold, growth, @drift_limits(hold.pin.item, growth, magnifier))
 }
 
 // A drift is how far the item's start moves from its exact resting place.
 data DriftLimits { least: F64, most: F64 }
 
 // The side before gains the drift, and the side after loses that and the item's growth.
-fn Strip.drift_limits(self, item: Int, growth: F64, lens: Lens) -> DriftLimits {
+fn Strip.drift_limits(self, item: Int, growth: F64, magnifier: Magnifier) -> DriftLimits {
   require 0 <= item < @edges.size - 1
 
-  scale = @exact_rest().scale
   (before, after) = @sides_of(item)
   DriftLimits {
-    least: max(
-      -warp.spare_pixels(before, scale, lens),
-      -warp.fillable_pixels(after, scale, lens) - growth,
-    ),
-    most: min(
-      warp.fillable_pixels(before, scale, lens),
-      warp.spare_pixels(after, scale, lens) - growth,
-    ),
+    least: max(-magnifier.spare_pixels(before), -magnifier.fillable_pixels(after) - growth),
+    most: min(magnifier.fillable_pixels(before), magnifier.spare_pixels(after) - growth),
   }
 }
 

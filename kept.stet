@@ -41,22 +41,20 @@ fn Strip.kept_focus(self, hold: Hold) -> KeptFocus {
 }
 
 // The kept item's place is settled first, and each side is then magnified in the pixels it's left.
-fn Strip.magnify_around(self, kept: KeptFocus, centers: [F64], lens: Lens) -> Layout {
+fn Strip.magnify_around(self, kept: KeptFocus, magnifier: Magnifier) -> Layout {
   proved require @can_keep(kept.hold.pin)
   proved require if kept.is_pointer { @item_under(kept.hold.pin.pixel) == kept.hold.pin.item }
-  proved require warp.never_falls(centers)
 
   anchor = if kept.is_pointer {
-    @pointer_anchor(kept.hold.pin, kept.center, centers, lens)
+    @pointer_anchor(kept.hold.pin, kept.center, magnifier)
   } else {
-    @held_anchor(kept.hold, kept.center, centers, lens)
+    @held_anchor(kept.hold, magnifier)
   }
 
   Anchor { pin, shifts } = anchor
-  scale = @exact_rest().scale
   (before, after) = @sides_of(pin.item)
-  warp_before = Warp.new(before, Shifts { end: shifts.start }, scale, centers, lens, kept.center)
-  warp_after = Warp.new(after, Shifts { start: shifts.end }, scale, centers, lens, kept.center)
+  warp_before = magnifier.side_warp(before, Shifts { end: shifts.start })
+  warp_after = magnifier.side_warp(after, Shifts { start: shifts.end })
   @pack_around(pin, position => warp_before.shift(position), position => warp_after.shift(position))
 }
 
@@ -98,16 +96,15 @@ fn Strip.has_room_for(self, item: Int) -> Bool {
   first <= last
 }
 
-// Returns how many pixels an item gains from an ordinary focus at `center`, which is one of
-// `centers`. The others may add to that, but never take from it.
-fn Strip.ordinary_growth(self, item: Int, center: F64, centers: [F64], lens: Lens) -> F64 {
+// Returns how many pixels the kept item would gain if its focus were an ordinary one. The others
+// may add to that, but never take from it.
+fn Strip.ordinary_growth(self, item: Int, magnifier: Magnifier) -> F64 {
   require 0 <= item < @edges.size - 1
-  proved require warp.never_falls(centers)
 
   (before, after) = @sides_of(item)
-  own = [center]
-  alone = @ordinary_warp(own, lens)
-  among = @ordinary_warp(centers, lens)
+  own = magnifier.without_others()
+  alone = @ordinary_warp(own)
+  among = @ordinary_warp(magnifier)
   max(
     alone.shift(after.start) - alone.shift(before.end),
     among.shift(after.start) - among.shift(before.end),

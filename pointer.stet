@@ -24,25 +24,24 @@ fn Strip.along(self, pixel: Int) -> F64 { (F64(pixel) + 0.5) / F64(@resting.leng
 
 // Other foci may push either edge of a pointer's item further out, but never pull it in. If it's
 // still smaller than an ordinary focus would make it, as near an end, it grows toward the room.
-fn Strip.pointer_anchor(self, pin: Pin, center: F64, centers: [F64], lens: Lens) -> Anchor {
+fn Strip.pointer_anchor(self, pin: Pin, center: F64, magnifier: Magnifier) -> Anchor {
   require 0 <= pin.item < @edges.size - 1, 0 <= pin.pixel < @resting.length
-  proved require warp.never_falls(centers)
 
-  alone = @pointed_shifts(pin, center, [center], lens)
-  among = @pointed_shifts(pin, center, centers, lens)
+  alone = @pointed_shifts(pin, center, magnifier.without_others())
+  among = @pointed_shifts(pin, center, magnifier)
   shifts = Shifts { start: min(alone.start, among.start), end: max(alone.end, among.end) }
-  growth = @ordinary_growth(pin.item, center, centers, lens)
-  Anchor { pin, shifts: @grown(pin.item, shifts, growth, lens) }
+  growth = @ordinary_growth(pin.item, magnifier)
+  Anchor { pin, shifts: @grown(pin.item, shifts, growth, magnifier) }
 }
 
 // Moves an item's edges out until it has gained `growth` pixels. Each side gives the same fraction
 // of what it can still spare.
-fn Strip.grown(self, item: Int, shifts: Shifts, growth: F64, lens: Lens) -> Shifts {
+fn Strip.grown(self, item: Int, shifts: Shifts, growth: F64, magnifier: Magnifier) -> Shifts {
   require 0 <= item < @edges.size - 1
 
   (before, after) = @sides_of(item)
-  spare_before = warp.spare_pixels(before, @exact_rest().scale, lens) + shifts.start
-  spare_after = warp.spare_pixels(after, @exact_rest().scale, lens) - shifts.end
+  spare_before = magnifier.spare_pixels(before) + shifts.start
+  spare_after = magnifier.spare_pixels(after) - shifts.end
   (missing, spare) = (growth - shifts.gained(), spare_before + spare_after)
   if not (missing > 0.0 and spare > 0.0) { return shifts }
 
@@ -54,9 +53,8 @@ fn Strip.grown(self, item: Int, shifts: Shifts, growth: F64, lens: Lens) -> Shif
 
 // Returns how far the edges of a pointer's item move, if the point under the pointer doesn't, and
 // each side of that point is magnified in its own pixels.
-fn Strip.pointed_shifts(self, pin: Pin, center: F64, centers: [F64], lens: Lens) -> Shifts {
+fn Strip.pointed_shifts(self, pin: Pin, center: F64, magnifier: Magnifier) -> Shifts {
   require 0 <= pin.item < @edges.size - 1, 0 <= pin.pixel < @resting.length
-  proved require warp.never_falls(centers)
 
   (before, after) = span_to(@resting.base_total).split(center)
 
@@ -68,13 +66,13 @@ fn Strip.pointed_shifts(self, pin: Pin, center: F64, centers: [F64], lens: Lens)
   at_rest = rest.at(whole).moved((center - F64(whole)) * rest.scale)
   wanted = at_rest.distance_to(pin.pixel) + @along(pin.pixel)
   drift = if wanted < 0.0 {
-    max(wanted, -warp.spare_pixels(before, rest.scale, lens))
+    max(wanted, -magnifier.spare_pixels(before))
   } else {
-    min(wanted, warp.spare_pixels(after, rest.scale, lens))
+    min(wanted, magnifier.spare_pixels(after))
   }
 
-  warp_before = Warp.new(before, Shifts { end: drift }, rest.scale, centers, lens)
-  warp_after = Warp.new(after, Shifts { start: drift }, rest.scale, centers, lens)
+  warp_before = magnifier.warp(before, Shifts { end: drift })
+  warp_after = magnifier.warp(after, Shifts { start: drift })
   Shifts {
     start: warp_before.shift(F64(@edges[pin.item])),
     end: warp_after.shift(F64(@edges[pin.item + 1])),
