@@ -42,8 +42,8 @@ fn Strip.kept_focus(self, hold: Hold) -> KeptFocus {
 
 // The kept item's place is settled first, and each side is then magnified in the pixels it's left.
 fn Strip.magnify_around(self, kept: KeptFocus, magnifier: Magnifier) -> Layout {
-  proved require @can_keep(kept.hold.pin)
-  proved require if kept.is_pointer { @item_under(kept.hold.pin.pixel) == kept.hold.pin.item }
+  proved require @is_sound(kept) and @has_room_for(kept.hold.pin.item)
+  claim @is_shown_by(result) and @honors(result, kept.hold.pin, kept.hold.may_give_way)
 
   anchor = if kept.is_pointer {
     @pointer_anchor(kept.hold.pin, kept.center, magnifier)
@@ -120,4 +120,10 @@ fn Strip.sides_of(self, item: Int) -> (Span, Span) {
 
 spec fn Strip.can_keep(self, pin: Pin) -> Bool {
   @is_inside(:held(pin.item, pin.pixel)) and @has_room_for(pin.item)
+}
+
+// It's on this strip, and is a pointer's just if a pointer picks its item.
+spec fn Strip.is_sound(self, kept: KeptFocus) -> Bool {
+  Pin { item, pixel } = kept.hold.pin
+  @is_inside(:held(item, pixel)) and kept.is_pointer == (@item_under(pixel) == item)
 }

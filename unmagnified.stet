@@ -24,7 +24,9 @@ fn Strip.is_magnified_by(self, lens: Lens) -> Bool {
 }
 
 fn Strip.lay_out_unmagnified(self, kept: KeptFocus?) -> Layout {
-  proved require if kept?.hold.pin is some(pin) { @is_inside(:held(pin.item, pin.pixel)) }
+  proved require if kept is some(focus) { @is_sound(focus) }
+  claim @is_shown_by(result)
+  claim if kept?.hold is some(Hold { pin, may_give_way }) { @honors(result, pin, may_give_way) }
 
   KeptFocus { hold, is_pointer, .. } = kept else return @resting
   if not @has_room_for(hold.pin.item) or @is_met_at_rest(hold) { return @resting }
