@@ -146,8 +146,8 @@ pub fn Strip.magnify(self, foci: [Focus], lens: Lens) -> Layout fails FocusOutsi
     result.slots == @resting.slots
   }
 
-  other_centers = @centers_of(foci, except: find_kept(foci))
-  @lay_out(@first_hold(foci), other_centers, lens)
+  @check_foci(foci)
+  @lay_out(@first_hold(foci), @centers_of(foci, except: find_kept(foci)), lens)
 }
 
 // `hold` is for the kept item, if there is one.
@@ -173,37 +173,48 @@ fn Strip.lay_out(self, hold: Hold?, take other_centers: List<F64>, lens: Lens) -
   })
 }
 
-// Checks all of the foci, and returns their centers, apart from that of the one at `except`.
-fn Strip.centers_of(self, foci: [Focus], except: Int? = none) -> List<F64> fails FocusOutside {
-  claim succeeds == foci.all(focus => @is_inside(focus))
-  claim if fails FocusOutside { index } { foci.find_where(focus => not @is_inside(focus)) == index }
-
-  var centers = List<F64>()
-  for index, focus in foci {
-    center = @center_of(focus) else fail FocusOutside { index }
-    if index != except { centers.push(center) }
-  }
-
-  centers
-}
-
 // Magnifies the whole strip, with no focus staying put.
 fn Strip.ordinary_warp(self, magnifier: Magnifier) -> Warp {
   magnifier.warp(span_to(@resting.base_total), Shifts {})
 }
 
-// Returns a focus's center, which is the original position of its lens, or none if it's outside the
-// strip. `kept_focus` gives the kept item's.
-fn Strip.center_of(self, focus: Focus) -> F64? {
-  claim (result is not none) == @is_inside(focus)
+fn Strip.check_foci(self, foci: [Focus]) fails FocusOutside {
+  claim succeeds == foci.all(focus => @is_inside(focus))
+  claim if fails FocusOutside { index } { foci.find_where(focus => not @is_inside(focus)) == index }
+
+  (length, item_count) = (@resting.length, @resting.item_count)
+  for index, focus in foci {
+    fits = match focus {
+      :pointer(pixel) => 0 <= pixel < length
+      :held(item, pixel) => 0 <= item < item_count and 0 <= pixel < length
+      :item(item) => 0 <= item < item_count
+      :position(position) => 0.0 <= position <= F64(@resting.base_total)
+    }
+
+    if not fits { fail FocusOutside { index } }
+  }
+}
+
+// Returns the centers of the foci, apart from the one at `except`.
+fn Strip.centers_of(self, foci: [Focus], except: Int? = none) -> List<F64> {
+  proved require foci.all(focus => @is_inside(focus))
+
+  var centers = List<F64>()
+  for index, focus in foci {
+    if index != except { centers.push(@center_of(focus)) }
+  }
+
+  centers
+}
+
+// A focus's center is the original position of its lens. `kept_focus` gives the kept item's.
+fn Strip.center_of(self, focus: Focus) -> F64 {
+  proved require @is_inside(focus)
 
   match focus {
-    :pointer(pixel) => @position_under(pixel)
-    :held(item, pixel) if 0 <= item < @resting.item_count and 0 <= pixel < @resting.length =>
-      @position_in(item, 0.5)
-    :item(item) if 0 <= item < @resting.item_count => @position_in(item, 0.5)
-    :position(position) if 0.0 <= position <= F64(@resting.base_total) => position
-    :held(_, _) | :item(_) | :position(_) => none
+    :pointer(pixel) => @position_under(pixel) else never
+    :held(item, _) | :item(item) => @position_in(item, 0.5)
+    :position(position) => position
   }
 }
 

@@ -143,7 +143,7 @@ pub fn Tracker.replace_others(edit self, others: [Focus]) fails FocusOutside {
   if others == @others { return }
 
   // They're checked first, so that a refused list changes nothing.
-  _ = @strip.centers_of(others)
+  @strip.check_foci(others)
   @others = others
 
   next = @layout_with(@own)
@@ -198,8 +198,7 @@ fn Tracker.layout_with(self, own: Hold?) -> Layout {
     return @strip.magnify(@others, @lens) catch _ { never }
   }
 
-  other_centers = @strip.centers_of(@others) catch _ { never }
-  @strip.lay_out(own, other_centers, @lens)
+  @strip.lay_out(own, @strip.centers_of(@others), @lens)
 }
 
 spec fn draws_at(drawn: Layout, item: Int, pixel: Int) -> Bool {

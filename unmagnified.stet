@@ -39,10 +39,12 @@ fn Strip.lay_out_unmagnified(self, kept: KeptFocus?) -> Layout {
   }
 
   (before, after) = @sides_of(pin.item)
+  still_before = StillSide.new(before, Shifts { end: shifts.start })
+  still_after = StillSide.new(after, Shifts { start: shifts.end })
   @pack_around(
     pin,
-    position => unmagnified_shift(before, Shifts { end: shifts.start }, position),
-    position => unmagnified_shift(after, Shifts { start: shifts.end }, position),
+    position => still_before.shift(position),
+    position => still_after.shift(position),
   )
 }
 
@@ -52,14 +54,21 @@ fn Strip.is_met_at_rest(self, hold: Hold) -> Bool {
     and (hold.may_give_way or slot.has_pixel(hold.pin.pixel))
 }
 
-// Returns how many pixels a position moves, on a side of the kept item whose ends move by `ends`. A
-// side isn't squeezed, or else each locked move would shift what the next one lands on.
-fn unmagnified_shift(side: Span, ends: Shifts, position: F64) -> F64 {
-  evenly = Warp.even(side, ends).shift(position)
-  if not (side.start < position < side.end) { return evenly }
+// One side of the kept item. The positions between its ends move by no more than `limit` pixels.
+data StillSide { span: Span, ends: Shifts, limit: F64 }
 
-  limit = if ends.gained() > 0.0 { F64(max_stretch) } else { 0.0 }
-  min(evenly.abs(), limit).copysign(evenly)
+// A side isn't squeezed, or else each locked move would shift what the next one lands on.
+fn StillSide.new(span: Span, ends: Shifts) -> StillSide {
+  StillSide { span, ends, limit: if ends.gained() > 0.0 { F64(max_stretch) } else { 0.0 } }
+}
+
+fn StillSide.shift(self, position: F64) -> F64 {
+  evenly = @ends.at(@span.fraction_at(position))
+  if @span.start < position < @span.end {
+    min(evenly.abs(), @limit).copysign(evenly)
+  } else {
+    evenly
+  }
 }
 
 // Returns the item for a locked move whose usual pick is `usual`. If taking that out of its bundle

@@ -13,13 +13,14 @@ pub data Shifts { start: F64 = 0.0, end: F64 = 0.0 }
 // How many more pixels the span has than at rest, or fewer if it's negative.
 pub fn Shifts.gained(self) -> F64 { @end - @start }
 
+// Returns the shift at a fraction of the way through the span, if it's spread evenly.
+pub fn Shifts.at(self, fraction: F64) -> F64 { @start + @gained() * fraction }
+
 // Spreads a span of original positions over some pixels.
 pub type Warp { span: Span, ends: Shifts, bulge: Bulge? }
 
 // The pixels that are shared out by interest.
 type Bulge { pixels: F64, interest: Interest, at_start: F64, total: F64 }
-
-pub fn Warp.even(span: Span, ends: Shifts) -> Warp { Warp { span, ends, bulge: none } }
 
 // Whether it shares no pixels by interest.
 pub fn Warp.is_even(self) -> Bool { @bulge is none }
@@ -27,7 +28,7 @@ pub fn Warp.is_even(self) -> Bool { @bulge is none }
 // Returns how many pixels a position in the warp's span moves from its exact resting place.
 pub fn Warp.shift(self, position: F64) -> F64 {
   along = @span.fraction_at(position)
-  evenly = @ends.start + @ends.gained() * along
+  evenly = @ends.at(along)
   bulge = @bulge else return evenly
   by_interest = (bulge.interest.up_to(position) - bulge.at_start) / bulge.total
   evenly + bulge.pixels * (by_interest - along)
