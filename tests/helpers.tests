@@ -74,7 +74,7 @@ pub fn expect_mappings(layout: Layout, base: [Int]) {
   }
 }
 
-// The item that a pointer picks, by NOTES.md. It spreads the slot's items evenly over its pixels,
+// The item that a pointer picks, by README.md. It spreads the slot's items evenly over its pixels,
 // and walks along them to the middle of the pixel.
 pub fn plain_item_under(resting: Layout, pixel: Int) -> Int {
   if pixel == 0 { return 0 }
