@@ -5,42 +5,49 @@ import ./falloff { Falloff, area_within }
 import ./lens { Lens }
 import ./span { Span }
 
-// The kept item's focus, and the radius below which the other foci can't narrow its lens.
-pub type KeptLens { focus: F64, radius: F64 }
+// The kept item's lens, with the radius below which the other foci can't narrow it.
+pub type KeptLens { center: F64, radius: F64 }
 
 // Narrows the lens, if it takes in more than `share` of interest within a span.
-pub fn KeptLens.new(span: Span, focus: F64, lens: Lens, share: F64) -> KeptLens {
-  own = [focus]
-  KeptLens { focus, radius: Interest.new(span, own, lens, share).radius }
+pub fn KeptLens.new(span: Span, center: F64, lens: Lens, share: F64) -> KeptLens {
+  own = [center]
+  KeptLens { center, radius: Interest.new(span, own, lens, share).radius }
 }
 
 fn KeptLens.reaches(self, from: F64, to: F64) -> Bool {
-  from - @focus < @radius and @focus - to < @radius
+  from - @center < @radius and @center - to < @radius
 }
 
-// The interest around some foci, which are sorted original positions.
+// The interest around some foci, whose centers are sorted original positions.
 pub type Interest {
-  foci: [F64],
+  centers: [F64],
   falloff: read Falloff,
   radius: F64,
   kept: KeptLens?,
   totals: List<F64>,  // The interest from the first focus up to each one.
-} where foci.size >= 1 and totals.size == foci.size
+} where centers.size >= 1 and totals.size == centers.size
 
 // Returns the interest for a span, with the lenses narrowed if they take in more than is
-// affordable. If there's a kept lens, its focus is one of `foci`.
+// affordable. If there's a kept lens, its center is one of `centers`.
 pub fn Interest.new(
   span: Span,
-  foci: [F64],
+  centers: [F64],
   lens: Lens,
   affordable: F64,
   kept: KeptLens? = none,
 ) -> Interest {
-  require foci.size >= 1
+  require centers.size >= 1
 
-  near = foci_near(span, foci)
+  near = centers_near(span, centers)
   totals = List.filled(near.size, 0.0)
-  var interest = Interest { foci: near, falloff: lens.falloff, radius: lens.radius, kept, totals }
+  var interest = Interest {
+    centers: near,
+    falloff: lens.falloff,
+    radius: lens.radius,
+    kept,
+    totals,
+  }
+
   interest.set_radius(lens.radius)
   interest.narrow(span, affordable)
   interest
@@ -49,8 +56,8 @@ pub fn Interest.new(
 fn Interest.set_radius(edit self, radius: F64) {
   @radius = radius
   var total = 0.0
-  for at in 1..@foci.size {
-    (low, high) = (@foci[at - 1], @foci[at])
+  for at in 1..@centers.size {
+    (low, high) = (@centers[at - 1], @centers[at])
     halfway = (high - low) / 2.0
 
     // Most gaps are out of the kept lens's reach, and their two halves are alike.
@@ -81,11 +88,11 @@ fn Interest.narrow(edit self, span: Span, affordable: F64) {
 }
 
 // Returns the interest from a focus to an offset that has no nearer one. It's negative before it.
-fn Interest.area_from(self, focus: F64, offset: F64) -> F64 {
+fn Interest.area_from(self, center: F64, offset: F64) -> F64 {
   if @kept is some(kept) and kept.radius > @radius {
     // A falloff never rises, so the lens that gives more is the one that's fewer of its own radii
     // away. That's this focus's as far as `lead`, and the kept item's beyond.
-    (apart, ratio) = (focus - kept.focus, @radius / kept.radius)
+    (apart, ratio) = (center - kept.center, @radius / kept.radius)
     is_outward = (apart < 0.0) == (offset < 0.0)
     lead = apart.abs() * ratio / if is_outward { 1.0 - ratio } else { 1.0 + ratio }
     if offset.abs() > lead {
@@ -114,9 +121,9 @@ fn radius_area(falloff: Falloff, radius: F64, distance: F64) -> F64 {
 // most. Only the kept lens can be wider, and `area_from` weighs it against whichever focus it's
 // given, so no other focus needs asking.
 pub fn Interest.up_to(self, position: F64) -> F64 {
-  nearest = nearest_index(@foci, position)
-  focus = @foci[nearest]
-  @totals[nearest] + @area_from(focus, position - focus)
+  nearest = nearest_index(@centers, position)
+  center = @centers[nearest]
+  @totals[nearest] + @area_from(center, position - center)
 }
 
 pub fn Interest.within(self, span: Span) -> F64 { @up_to(span.end) - @up_to(span.start) }
@@ -133,11 +140,11 @@ fn nearest_index(sorted: [F64], position: F64) -> Int {
   after - 1
 }
 
-// Returns the foci in a span, and the next on each side. No other is nearest to any part of it.
-fn foci_near(span: Span, foci: [F64]) -> [F64] {
-  require foci.size >= 1
+// Returns the centers in a span, and the next on each side. No other is nearest to any part of it.
+fn centers_near(span: Span, centers: [F64]) -> [F64] {
+  require centers.size >= 1
   claim result.size >= 1
 
-  from = foci[max(foci.partition_point(focus => focus < span.start) - 1, 0)..]
-  from.first_items(from.partition_point(focus => focus <= span.end) + 1)
+  from = centers[max(centers.partition_point(center => center < span.start) - 1, 0)..]
+  from.first_items(from.partition_point(center => center <= span.end) + 1)
 }

@@ -3,8 +3,8 @@
 // tested, in tests/unmagnified.tests, and isn't proved.
 //
 // The resting layout is the answer unless the kept item needs a pixel that it doesn't have there.
-// - If it's a pointer's, or may give way, it takes a pixel where it rests. The rest of its bundle
-//   is pushed into the pixels on each side.
+// - If it's a pointer's, or may give way, it takes a pixel where it rests. The others in its bundle
+//   are pushed into the pixels on each side.
 // - Otherwise a tracker is holding it where it was last drawn, which is near rest too. The side
 //   that it leaves follows it by no more than `max_stretch`. The side that it enters stays at rest,
 //   apart from the items in its way, which are pushed into the next pixel.

@@ -56,7 +56,7 @@ test "a held item grows toward the side with room" {
   strip = Strip.new(List.filled(101, 20), 200)
   lens = Lens { scale: 1.0, radius: 10.0, falloff: Falloff.flat(), min_context: 0.0 }
   (pixel, start) = each((20, 18), (179, 162))
-  expect_extent(strip.magnify([:held(50, pixel)], lens), 50, size: 20, start: start)
+  expect_extent(strip.magnify([:held(50, pixel)], lens), 50, size: 20, start)
 }
 
 test "a held item that's wide for the radius isn't stretched to reach its pixel" {
