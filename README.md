@@ -93,7 +93,7 @@ A `Lens` has four settings.
 - Sizes can jump as a pointer crosses between items near an end.
 - A playhead drawn by `to_magnified` can run backward among items that are wide for the radius.
 - Selected rows may be bundled, when there are many or their side has no room to spare.
-- Every move and step takes longer with more foci, so selecting every row slows all later events. With ten million rows in 2,000 pixels, an event took 2 to 4 ms with a few foci, and several seconds with one on every row.
+- Every move and step takes longer with more foci, so selecting every row slows all later events. With ten million rows in 2,000 pixels, an event took 2 to 5 ms with a few foci, and several seconds with one on every row.
 - With no detail sizes, a locked move leaves a tiny row tiny.
 
 ## What's proved
